@@ -1,0 +1,18 @@
+# Notes
+
+## Open questions
+- **Does a window's scrap count as "a piece falling out"?** I took it that it doesn't. A window is
+  cut right out, and the rule is that all the rest of the cross stays in one piece.
+- **May the sisters agree on the words between the details?** Only one window passes through all
+  three flaps, so words such as "we took" can't come from the story arm. Each flap repeats them.
+- **Who answers for the grammar of a memory that the user gives?** The user does. The command asks
+  for a whole sentence and keeps its words in order, but it doesn't parse English.
+
+## Rules that must always hold
+1. The six folding orders tell six different holidays, and each pair of sisters disagrees about
+   exactly one detail.
+2. Exactly one window passes through all three flaps, and it shows the thing they all remember.
+3. When I fold the card, every window lines up with the words under it, and every word is upright.
+4. No cut leaves a piece falling out, or cuts through a word.
+5. Every telling reads as whole sentences, and none of my words is lost or runs off its patch.
+6. Each sister has a pattern and colours of her own.
