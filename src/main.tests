@@ -1,0 +1,48 @@
+// These tests run the real main on a simulated machine.
+import server/scenarios { CommandResult, run_command }
+
+fn with_tool(scene: fn()) { scenarios.run(main, autostart: false, scene) }
+
+const holiday = "Ama Efua Abena -m 'We took [the ferry|a boat|a raft].' "
+  + "-m 'We met [a goat|two goats].' -m '[Dad|Mum|Nana] sang.' -a 'The water was warm.'"
+
+fn refusal(message: Str) -> CommandResult {
+  CommandResult { exit_code: 2, stderr: "lastword: {message}\n" }
+}
+
+test "six orders tell six holidays" with scenarios {
+  expected = """
+    Ama, then Efua, then Abena
+      We took a raft. We met two goats. Nana sang. Abena gets the last word: The water was warm.
+
+    Ama, then Abena, then Efua
+      We took a raft. We met a goat. Nana sang. Efua gets the last word: The water was warm.
+
+    Efua, then Ama, then Abena
+      We took a boat. We met two goats. Nana sang. Abena gets the last word: The water was warm.
+
+    Efua, then Abena, then Ama
+      We took a boat. We met two goats. Mum sang. Ama gets the last word: The water was warm.
+
+    Abena, then Ama, then Efua
+      We took a raft. We met a goat. Mum sang. Efua gets the last word: The water was warm.
+
+    Abena, then Efua, then Ama
+      We took a boat. We met a goat. Mum sang. Ama gets the last word: The water was warm.
+
+    """
+  with_tool(() => {
+    expect run_command(holiday) == CommandResult { stdout: expected }
+  })
+}
+
+test "a refusal says which words are at fault" with scenarios {
+  with_tool(() => {
+    expect run_command(holiday.replace("Efua", "ama")) == refusal("two sisters are both called ama")
+    expect run_command(holiday.replace("Efua", "' '")) == refusal("name 2 is blank")
+    expect run_command(holiday.replace("Nana", "mum"))
+      == refusal("memory 3 gives both sisters the same version")
+    expect run_command(holiday.replace("warm.", "warm"))
+      == refusal("--agreed has to be a whole sentence that ends with . or ! or ?")
+  })
+}

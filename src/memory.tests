@@ -1,0 +1,60 @@
+// The sentence as the story, the elder sister and the younger sister tell it.
+fn sentences(typed: Str) -> List<Text> {
+  memory = parse(typed)
+  Versions { original, elder, younger } = memory.versions
+  [memory.sentence_with(original), memory.sentence_with(elder), memory.sentence_with(younger)]
+}
+
+test "three versions are the story's and the two sisters'" {
+  expect sentences("We took [the ferry|a fishing boat|a raft] home.")
+    == ["We took the ferry home.", "We took a fishing boat home.", "We took a raft home."]
+}
+
+test "with two versions, the elder sister sides with the story" {
+  expect sentences("We met [a goat|two goats].")
+    == ["We met a goat.", "We met a goat.", "We met two goats."]
+}
+
+test "whatever touches the brackets goes on the patch" {
+  expect parse("We lost (“[Dad|Mum]’s”) hat.") == Memory {
+    before: "We lost",
+    versions: Versions { original: "(“Dad’s”)", elder: "(“Dad’s”)", younger: "(“Mum’s”)" },
+    after: "hat.",
+  }
+}
+
+test "spaces are tidied, and a sentence begins with a capital" {
+  expect sentences(" we \t met [ a goat | two\ngoats ]. ")[2] == "We met two goats."
+  expect sentences("[a goat|élise|the dog] ate it!")
+    == ["A goat ate it!", "Élise ate it!", "The dog ate it!"]
+  expect parse_sentence("we all said “again!”") == "We all said “again!”"
+}
+
+test "what wouldn't read as two different sentences is refused" {
+  expect parse(each("", " ", "\u{200d}")) fails :blank
+  expect parse("We met [a\u{7}|b].") fails :unprintable
+  expect parse(each("We met [a|b]", "We met [a.|b]", "[.|!]")) fails :not_a_sentence
+  expect parse(each("We [a|b] [c|d].", "We ]a|b[.", "We [a|b.")) fails :bad_brackets
+  expect parse(each("We met [a].", "We met [a|b|c|d].")) fails :version_count
+  expect parse(each("We met [a|].", "We met [a|\u{200d}].")) fails :blank_version
+  expect parse(each("We met [a|A].", "We met [a|b|b\u{200d}].")) fails :no_disagreement
+  expect parse_sentence(each("the ferry", "...")) fails :not_a_sentence
+}
+
+table Token | text: Str {
+  word      | "goat"
+  other     | "ɛß"
+  space     | " "
+  open      | "["
+  bar       | "|"
+  close     | "]"
+  stop      | "."
+  quote     | "”"
+}
+
+test "any text is either read or refused" (head: List<Token>, tail: List<Token>) {
+  typed = "{head.map(token => token.text).join("")}[a|b]{tail.map(token => token.text).join("")}"
+  told = sentences(typed) catch _ { return }
+  expect told[1] != told[2]
+  expect told.all(sentence => sentence == single_spaced(sentence))
+}

@@ -1,0 +1,50 @@
+// One holiday, and how each folding order tells it.
+import ./folding { Dispute, Order, Sister, Voice }
+import ./memory { Memory }
+
+// `names` are in the order of Sister's cases, and `memories` in the order of Dispute's.
+pub data Story { names: [Text; 3], memories: [Memory; 3], agreed: Text }
+
+pub fn Story.name(self, sister: Sister) -> Str { @names[Int(sister)] }
+
+pub fn Story.memory(self, dispute: Dispute) -> read Memory { @memories[Int(dispute)] }
+
+// A sister who has no part in a dispute leaves the story's version alone.
+pub fn Story.detail(self, dispute: Dispute, voice: Voice) -> Str {
+  versions = @memory(dispute).versions
+  match voice {
+    :sister(sister) if sister == dispute.elder => versions.elder
+    :sister(sister) if sister == dispute.younger => versions.younger
+    else => versions.original
+  }
+}
+
+fn Story.sentence(self, dispute: Dispute, order: Order) -> Text {
+  @memory(dispute).sentence_with(@detail(dispute, order.voice_at(:detail(dispute))))
+}
+
+// This follows the top sister's name, and leads up to the thing that they all remember.
+pub const last_word = "gets the last word:"
+
+pub fn Story.telling(self, order: Order) -> Text {
+  sentences = Dispute.all.map(dispute => @sentence(dispute, order)).join(" ")
+  "{sentences} {@name(order.last)} {last_word} {@agreed}"
+}
+
+// The name on top doesn't count as a difference. One of the three memories has to differ.
+pub proof fn different_orders_tell_different_holidays(story: Story, one: Order, other: Order) {
+  require one != other
+
+  claim story.sentence(:opening, one) != story.sentence(:opening, other)
+    or story.sentence(:turning, one) != story.sentence(:turning, other)
+    or story.sentence(:closing, one) != story.sentence(:closing, other)
+}
+
+// Lists each order's names, from the first folded to the last, above what it tells.
+pub fn Story.all_tellings(self) -> Text {
+  folding.orders.map(order => "{@folding_names(order)}\n  {@telling(order)}\n").join("\n")
+}
+
+pub fn Story.folding_names(self, order: Order) -> Text {
+  "{@name(order.first)}, then {@name(order.second)}, then {@name(order.last)}"
+}
