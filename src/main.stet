@@ -1,19 +1,30 @@
 import cli
 import io
+import random
 import system
 import ./memory
-import ./story { Story }
+import ./stock
 
 // Makes a folding card on which three sisters correct one holiday story.
+// It invents whatever you leave out.
 data Options {
-  names: List<Text>,     // the three sisters, eldest first
-  memories: List<Text>,  // a sentence they dispute, such as "We met [a goat|two goats]."
-  agreed: Text,          // the sentence they all remember, such as "The water was warm."
-} where names.size == 3, "give three names", memories.size == 3, "give three memories"
+  names: List<Text>,     // up to three sisters, eldest first
+  memories: List<Text>,  // up to three that they dispute, such as "We met [a goat|two goats]."
+  agreed: Text?,         // the one that they all remember, such as "The water was warm."
+  seed: u64?,            // the same number makes the same card again
+}
+  where names.size <= 3, "a card has only three sisters",
+    memories.size <= 3, "a card has three disputed memories, and one more that's --agreed"
 
 Options is cli.Cli {
-  names as "NAME", memories as "-m --memory SENTENCE", agreed as "-a --agreed SENTENCE"
+  names as "NAME",
+  memories as "-m --memory SENTENCE",
+  agreed as "-a --agreed SENTENCE",
+  seed as "-s --seed N"
 }
+
+// A seed that the program chooses is short enough to type in again.
+const fresh_seeds = 1_000_000
 
 // Something that the user typed can't go on a card.
 type Refusal { message: Text }
@@ -46,27 +57,27 @@ fn read_memories(typed: [Text]) -> List<memory.Memory> {
   memories
 }
 
-fn read_agreed(typed: Str) -> Text {
-  memory.parse_sentence(typed) catch problem {
+fn read_agreed(typed: Text?) -> Text? {
+  memory.parse_sentence(try typed) catch problem {
     fail Refusal { message: "--agreed {problem.message}" }
   }
 }
 
-fn make(options: Options) -> Text {
-  names = read_names(options.names)
-  memories = read_memories(options.memories)
-  story = Story {
-    names: [names[0], names[1], names[2]],
-    memories: [memories[0], memories[1], memories[2]],
+fn make(options: Options, seed: u64) -> Text {
+  given = stock.Given {
+    names: read_names(options.names),
+    memories: read_memories(options.memories),
     agreed: read_agreed(options.agreed),
   }
 
-  story.all_tellings()
+  var rng = random.new(seed)
+  stock.complete(given, edit rng).all_tellings()
 }
 
 fn main() -> u8 {
   options = cli.read<Options>("lastword") catch e { return cli.report(e) }
-  output = make(options) catch refusal {
+  seed = options.seed else u64(Random.below(fresh_seeds))
+  output = make(options, seed) catch refusal {
     return io.report(2, "lastword: {system.unquoted_line(refusal.message)}")
   }
 

@@ -46,3 +46,18 @@ test "a refusal says which words are at fault" with scenarios {
       == refusal("--agreed has to be a whole sentence that ends with . or ! or ?")
   })
 }
+
+test "a fourth sister or a fourth dispute is refused" with scenarios {
+  with_tool(() => {
+    expect run_command("{holiday} Esi").stderr.contains("only three sisters")
+    expect run_command("{holiday} -m 'We [ran|hid].'").stderr.contains("three disputed memories")
+  })
+}
+
+test "a seed repeats an invented holiday" with scenarios {
+  with_tool(() => {
+    first = run_command("--seed 1")
+    expect first.exit_code == 0 and run_command("--seed 1") == first
+    expect run_command("--seed 2").stdout != first.stdout
+  })
+}
