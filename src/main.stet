@@ -3,6 +3,7 @@ import io
 import random
 import system
 import ./memory
+import ./quibble
 import ./stock
 
 // Makes a folding card on which three sisters correct one holiday story.
@@ -46,10 +47,10 @@ fn read_names(typed: [Text]) -> List<Text> {
   names
 }
 
-fn read_memories(typed: [Text]) -> List<memory.Memory> {
+fn read_memories(typed: [Text], edit rng: random.Rng) -> List<memory.Memory> {
   var memories = List<memory.Memory>()
   for index, text in typed {
-    memories.push(memory.parse(text) catch problem {
+    memories.push(quibble.disputed(text, index, edit rng) catch problem {
       fail Refusal { message: "memory {index + 1} {problem.message}" }
     })
   }
@@ -64,13 +65,13 @@ fn read_agreed(typed: Text?) -> Text? {
 }
 
 fn make(options: Options, seed: u64) -> Text {
+  var rng = random.new(seed)
   given = stock.Given {
     names: read_names(options.names),
-    memories: read_memories(options.memories),
+    memories: read_memories(options.memories, edit rng),
     agreed: read_agreed(options.agreed),
   }
 
-  var rng = random.new(seed)
   stock.complete(given, edit rng).all_tellings()
 }
 

@@ -61,3 +61,10 @@ test "a seed repeats an invented holiday" with scenarios {
     expect run_command("--seed 2").stdout != first.stdout
   })
 }
+
+test "the sisters correct a memory that has no brackets" with scenarios {
+  with_tool(() => {
+    printed = run_command("-m 'We took the ferry.' -m 'We met a goat.'").stdout
+    expect printed.contains("We took a fishing boat. We met two goats.")
+  })
+}

@@ -60,7 +60,7 @@ fn is_stop(char: Char) -> Bool { char is '.' | '!' | '?' | '…' }
 fn is_closing_quote(char: Char) -> Bool { closing_quotes.chars.has(char) }
 
 // Splits a sentence into its words and the punctuation that ends it.
-fn split_ending(sentence: Str) -> (Str, Str) {
+pub fn split_ending(sentence: Str) -> (Str, Str) {
   (unquoted, _) = unicode.split_suffix_where(sentence, char => is_closing_quote(char))
   (words, stops) = unicode.split_suffix_where(unquoted, char => is_stop(char))
   if stops.is_empty() or words.is_blank() { fail Problem.not_a_sentence }
