@@ -1,0 +1,136 @@
+// Arranges the three memories in rows. Every arm is drawn from the one arrangement, which is why a
+// window on one lies over the matching words on the others.
+import ./folding { Dispute }
+import ./geometry { Rect }
+import ./lettering { Font }
+import ./story { Story }
+
+pub const area = Rect { left: 44, top: 46, right: 836, bottom: 356 }
+
+// The space between words and the edge of their patch.
+const side_padding = 16
+const top_padding = 14
+
+const patch_gap = 8
+const widest_row_gap = 34
+
+pub type Content = linking(Text) | detail(Dispute)
+
+pub data Patch { box: Rect, content: Content }
+
+pub spec fn is_read_before(one: Rect, other: Rect) -> Bool {
+  one.bottom < other.top or (one.top == other.top and one.right < other.left)
+}
+
+pub type Rows { pub readonly size: Int, pub readonly patches: List<Patch> }
+  claim every patch in @patches { patch.box.is_within(area) }
+  // No patch touches another, and they're listed in the order that a reader meets them.
+  claim every later in 0..@patches.size {
+    every earlier in 0..later { is_read_before(@patches[earlier].box, @patches[later].box) }
+  }
+
+pub fn linking_font(size: Int) -> Font { Font { face: :plain, size } }
+
+pub fn detail_font(size: Int) -> Font { Font { face: :bold_italic, size } }
+
+// A patch that has no place yet.
+data Strip { content: Content, width: Size }
+
+fn linking_strip(words: Str, size: Int) -> Strip {
+  Strip { content: :linking(words), width: linking_font(size).width(words) + 2 * side_padding }
+}
+
+fn detail_strip(story: Story, dispute: Dispute, size: Int) -> Strip {
+  versions = story.memory(dispute).versions
+  font = detail_font(size)
+  widest = max(
+    font.width(versions.original),
+    max(font.width(versions.elder), font.width(versions.younger)),
+  )
+
+  Strip { content: :detail(dispute), width: widest + 2 * side_padding }
+}
+
+fn row_width(row: [Strip]) -> Int { row.sum(strip => strip.width + patch_gap) - patch_gap }
+
+// Adds a strip to the last row, or starts a row if it doesn't fit there.
+fn add_strip(edit rows: List<List<Strip>>, take strip: Strip) {
+  edit row = rows[rows.size - 1]
+  if row.is_empty() or row_width(row) + patch_gap + strip.width <= area.width() {
+    row.push(strip)
+  } else {
+    rows.push([strip])
+  }
+}
+
+// Neighbouring words share a strip for as long as their row has room.
+fn add_word(edit rows: List<List<Strip>>, word: Str, size: Int) {
+  edit row = rows[rows.size - 1]
+  if row.last() is some(last) and last.content is :linking(words) {
+    longer = linking_strip("{words} {word}", size)
+    if row_width(row) - last.width + longer.width <= area.width() {
+      row[row.size - 1] = longer
+      return
+    }
+  }
+
+  add_strip(edit rows, linking_strip(word, size))
+}
+
+// From the best looking to the most tightly packed. Smaller type than 2.6 mm is hard to read.
+table Style  | largest: Int | smallest: Int {
+  a_row_each | 44           | 33
+  wrapped    | 40           | 30
+  run_on     | 32           | 26
+}
+
+fn break_into_rows(story: Story, size: Int, style: Style) -> List<List<Strip>> {
+  var rows = List<List<Strip>>()
+  for dispute in Dispute.all {
+    if rows.is_empty() or style is not :run_on { rows.push([]) }
+    memory = story.memory(dispute)
+    for word in memory.before.words() { add_word(edit rows, word, size) }
+    add_strip(edit rows, detail_strip(story, dispute, size))
+    for word in memory.after.words() { add_word(edit rows, word, size) }
+  }
+
+  rows
+}
+
+// Centres the rows in the area. Returns none if they don't fit.
+fn place(rows: [List<Strip>], size: Size) -> Rows? {
+  height = linking_font(size).height() + 2 * top_padding
+  spare = area.height() - rows.size * height
+  gap = min(spare / max(rows.size - 1, 1), widest_row_gap)
+  if gap < patch_gap { return none }
+
+  var patches = List<Patch>()
+  var top = area.top + (spare - gap * (rows.size - 1)) / 2
+  for row in rows {
+    var left = area.left + (area.width() - row_width(row)) / 2
+    for strip in row {
+      box = Rect { left, top, right: left + strip.width, bottom: top + height }
+      if box.left < area.left or box.right > area.right { return none }
+      if box.top < area.top or box.bottom > area.bottom { return none }
+      patches.push(Patch { box, content: strip.content })
+      left = box.right + patch_gap
+    }
+
+    top += height + gap
+  }
+
+  Rows { size, patches }
+}
+
+// Returns none if the memories are too long for the card.
+pub fn arrange(story: Story) -> Rows? {
+  for style in Style.all {
+    for size in reverse style.smallest..=style.largest {
+      rows = break_into_rows(story, size, style)
+      if style is :a_row_each and rows.size > Dispute.all.size { continue }
+      if place(rows, size) is some(placed) { return placed }
+    }
+  }
+
+  none
+}
