@@ -1,0 +1,113 @@
+// Where everything goes on the card: the rows of memories, and below them the top sister's name,
+// which leads to the round window with the thing that they all remember.
+import unicode/wrapping
+import ./cross
+import ./folding { Sister, Spot }
+import ./geometry { Rect }
+import ./lettering { Font }
+import ./rows { Patch, Rows }
+import ./story { Story }
+
+// On the story arm, the agreed sentence is written on the sun.
+pub const sun = Rect { left: 616, top: 382, right: 828, bottom: 594 }
+const sun_padding = 10
+
+pub const tag_area = Rect { left: 52, top: 450, right: 580, bottom: 586 }
+pub const tag_padding = 24
+
+// A window is a little smaller than the patches below it, in case a fold is slightly off.
+const window_inset = 4
+
+// The least paper that's left between a window and the edge of its flap.
+const rim = 20
+
+pub data Window { box: Rect, radius: Int }
+
+pub data Line { text: Text, font: Font, middle: Int }
+
+pub data Layout { story: Story, rows: Rows, sun_lines: List<Line>, name_font: Font }
+
+pub type TooLong = memories | agreed | name(Text)
+
+pub fn Layout.new(take story: Story) -> Layout {
+  arranged = rows.arrange(story) else fail TooLong.memories
+  sun_lines = fit_in_sun(story.agreed) else fail TooLong.agreed
+  name_font = fit_names(story.names)
+  Layout { story, rows: arranged, sun_lines, name_font }
+}
+
+fn fit_names(names: [Text; 3]) -> Font {
+  room = tag_area.width() - 2 * tag_padding
+  var font = Font { face: :bold_italic, size: 70 }
+  for name in names {
+    while font.width(name) > room {
+      if font.size == 26 { fail TooLong.name(name) }
+      font.size -= 1
+    }
+  }
+
+  font
+}
+
+fn is_inside_sun(line: Line) -> Bool {
+  across = line.font.width(line.text).ceil_div(2)
+  down = (line.middle - sun.middle().y).abs() + line.font.height().ceil_div(2)
+  radius = sun.width() / 2 - sun_padding
+  across * across + down * down <= radius * radius
+}
+
+// Tries ever narrower lines in ever smaller type, until all their corners are inside the circle.
+fn fit_in_sun(sentence: Str) -> List<Line>? {
+  for size in reverse 22..=38 {
+    font = Font { face: :bold_italic, size }
+    for width in reverse sun.width() / 3..=sun.width() {
+      texts = wrapping.at_spaces(sentence, F64(width), word => F64(font.width(word)))
+      first = sun.middle().y - (texts.size - 1) * size / 2
+      lines =
+        List.filled_by(texts.size, at => Line { text: texts[at], font, middle: first + at * size })
+      if lines.all(line => is_inside_sun(line)) { return lines }
+    }
+  }
+
+  none
+}
+
+pub fn spot_of(patch: Patch) -> Spot {
+  match patch.content {
+    :linking(_) => :linking
+    :detail(dispute) => :detail(dispute)
+  }
+}
+
+spec fn are_apart(one: Rect, other: Rect) -> Bool {
+  one.right < other.left
+    or other.right < one.left
+    or one.bottom < other.top
+    or other.bottom < one.top
+}
+
+// Everything that's cut out of this sister's flap.
+pub fn Layout.windows(self, sister: Sister) -> List<Window> {
+  // A window that's clear of the edges and of every other window can't cut a piece loose.
+  claim every window in result { window.box.is_within(cross.solid_area.inset(rim)) }
+  claim every later in 0..result.size {
+    every earlier in 0..later { are_apart(result[earlier].box, result[later].box) }
+  }
+
+  // Nor does it cut into her own words.
+  claim every window in result {
+    are_apart(window.box, tag_area) and every patch in @rows.patches {
+      sister.has_window(spot_of(patch)) or are_apart(window.box, patch.box)
+    }
+  }
+
+  var windows = List<Window>()
+  for patch in @rows.patches {
+    if sister.has_window(spot_of(patch)) {
+      windows.push(Window { box: patch.box.inset(window_inset), radius: 8 })
+    }
+  }
+
+  if sister.has_window(:agreed) { windows.push(Window { box: sun, radius: sun.width() / 2 }) }
+  windows
+}
