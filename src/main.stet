@@ -2,9 +2,12 @@ import cli
 import io
 import random
 import system
+import ./layout { Layout }
 import ./memory
 import ./quibble
+import ./sheet
 import ./stock
+import ./story { Story }
 
 // Makes a folding card on which three sisters correct one holiday story.
 // It invents whatever you leave out.
@@ -13,6 +16,8 @@ data Options {
   memories: List<Text>,  // up to three that they dispute, such as "We met [a goat|two goats]."
   agreed: Text?,         // the one that they all remember, such as "The water was warm."
   seed: u64?,            // the same number makes the same card again
+  show: View = :sheet,   // what to make: the SVG to print, or the six tellings as text
+  out: cli.File?,        // save it here, and don't print it
 }
   where names.size <= 3, "a card has only three sisters",
     memories.size <= 3, "a card has three disputed memories, and one more that's --agreed"
@@ -21,8 +26,12 @@ Options is cli.Cli {
   names as "NAME",
   memories as "-m --memory SENTENCE",
   agreed as "-a --agreed SENTENCE",
-  seed as "-s --seed N"
+  seed as "-s --seed N",
+  show as "--show",
+  out as "-o --out FILE"
 }
+
+type View = sheet | tellings
 
 // A seed that the program chooses is short enough to type in again.
 const fresh_seeds = 1_000_000
@@ -64,6 +73,18 @@ fn read_agreed(typed: Text?) -> Text? {
   }
 }
 
+fn lay_out(take story: Story) -> Layout {
+  Layout(story) catch too_long {
+    message = match too_long {
+      :memories => "the memories are too long for the card, which holds about 250 letters"
+      :agreed => "--agreed is too long for its small window, which holds about 55 letters"
+      :name(name) => "the name {name} is too long for its flap, which holds about 35 letters"
+    }
+
+    fail Refusal { message }
+  }
+}
+
 fn make(options: Options, seed: u64) -> Text {
   var rng = random.new(seed)
   given = stock.Given {
@@ -72,7 +93,11 @@ fn make(options: Options, seed: u64) -> Text {
     agreed: read_agreed(options.agreed),
   }
 
-  stock.complete(given, edit rng).all_tellings()
+  card = lay_out(stock.complete(given, edit rng))
+  match options.show {
+    :sheet => sheet.draw(card)
+    :tellings => card.story.all_tellings()
+  }
 }
 
 fn main() -> u8 {
@@ -82,7 +107,9 @@ fn main() -> u8 {
     return io.report(2, "lastword: {system.unquoted_line(refusal.message)}")
   }
 
-  io.with_stdout(add => add(output)) catch e { return io.report(1, "lastword: {e}") }
+  io.save_or_print(options.out?.path(), add => add(output)) catch e {
+    return io.report(1, "lastword: {e}")
+  }
 
   0
 }

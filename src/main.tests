@@ -1,5 +1,5 @@
 // These tests run the real main on a simulated machine.
-import server/scenarios { CommandResult, run_command }
+import server/scenarios { CommandResult, read_file, run_command }
 
 fn with_tool(scene: fn()) { scenarios.run(main, autostart: false, scene) }
 
@@ -32,7 +32,7 @@ test "six orders tell six holidays" with scenarios {
 
     """
   with_tool(() => {
-    expect run_command(holiday) == CommandResult { stdout: expected }
+    expect run_command("{holiday} --show tellings") == CommandResult { stdout: expected }
   })
 }
 
@@ -64,7 +64,29 @@ test "a seed repeats an invented holiday" with scenarios {
 
 test "the sisters correct a memory that has no brackets" with scenarios {
   with_tool(() => {
-    printed = run_command("-m 'We took the ferry.' -m 'We met a goat.'").stdout
+    printed = run_command("-m 'We took the ferry.' -m 'We met a goat.' --show tellings").stdout
     expect printed.contains("We took a fishing boat. We met two goats.")
+  })
+}
+
+test "the sheet is printed, or saved" with scenarios {
+  with_tool(() => {
+    printed = run_command("--seed 1").stdout
+    expect printed.starts_with("<svg ") and printed.ends_with("</svg>\n")
+    expect run_command("--seed 1 -o card.svg") == CommandResult {}
+    expect read_file("card.svg") == printed
+    expect run_command("-o nowhere/card.svg").exit_code == 1
+  })
+}
+
+test "words that don't fit are refused, and nothing is saved" with scenarios {
+  long = "Very ".repeat(90) + "long."
+  with_tool(() => {
+    for option in ["", "-m", "-a"] {
+      refused = run_command("-o card.svg {option} '{long}'")
+      expect refused.exit_code == 2 and refused.stderr.contains("too long")
+    }
+
+    expect read_file("card.svg") is none
   })
 }

@@ -1,0 +1,79 @@
+// Draws the story and the sisters' flaps, upright, in the card's coordinates.
+import markup
+import ./cross
+import ./folding { Sister, Voice }
+import ./geometry { Point, Rect }
+import ./layout { Layout, Window, spot_of }
+import ./lettering { Font }
+import ./rows
+import ./story
+import ./svg { cream, ink }
+
+const sun_gold = "#ffd23f"
+
+pub fn draw(card: Layout, voice: Voice) -> Html {
+  match voice {
+    :story => story_arm(card)
+    :sister(sister) => flap(card, sister)
+  }
+}
+
+fn patch_words(card: Layout, patch: rows.Patch, voice: Voice, color: Str) -> Html {
+  (text, font) = match patch.content {
+    :linking(words) => (words[..], rows.linking_font(card.rows.size))
+    :detail(dispute) => (card.story.detail(dispute, voice), rows.detail_font(card.rows.size))
+  }
+
+  svg.words(text, font, patch.box.middle(), color)
+}
+
+fn story_arm(card: Layout) -> Html {
+  var parts: List<Html> = [svg.rect(cross.card, 0, cream)]
+  for patch in card.rows.patches { parts.push(patch_words(card, patch, :story, ink)) }
+
+  parts.push(svg.rect(layout.sun.inset(-12), layout.sun.width(), sun_gold))
+  lead_in = Font { face: :plain, size: 38 }
+  parts.push(svg.words("And this much is certain:", lead_in, layout.tag_area.middle(), ink))
+  for line in card.sun_lines {
+    middle = Point { x: layout.sun.middle().x, y: line.middle }
+    parts.push(svg.words(line.text, line.font, middle, ink))
+  }
+
+  Html.join(parts)
+}
+
+fn flap(card: Layout, sister: Sister) -> Html {
+  var parts: List<Html> = [svg.rect(cross.card, 0, "#ccc")]
+  for patch in card.rows.patches {
+    if sister.has_window(spot_of(patch)) { continue }
+    parts.push(svg.rect(patch.box, 8, cream))
+    parts.push(patch_words(card, patch, :sister(sister), ink))
+  }
+
+  parts.push(name_tag(card, sister))
+  for window in card.windows(sister) { parts.push(cut_out(window)) }
+
+  Html.join(parts)
+}
+
+fn name_tag(card: Layout, sister: Sister) -> Html {
+  name = card.story.name(sister)
+  small = Font { face: :plain, size: 34 }
+  width = max(card.name_font.width(name), small.width(story.last_word)) + 2 * layout.tag_padding
+  tag = Rect { ..layout.tag_area, right: layout.tag_area.left + width }
+  Html.join([
+    svg.rect(tag, 14, cream),
+    svg.words(name, card.name_font, Point { x: tag.middle().x, y: tag.top + 49 }, ink),
+    svg.words(story.last_word, small, Point { x: tag.middle().x, y: tag.bottom - 34 }, ink),
+  ])
+}
+
+// The scissors are drawn, since few fonts have them.
+fn cut_out(window: Window) -> Html {
+  middle = window.box.middle()
+  """
+    <g class="window">{svg.rect(window.box, window.radius, "#fff", "#000", 2)}</g>
+    <g transform="translate({middle.x} {middle.y})" fill="none" stroke="#888" stroke-width="3" stroke-linecap="round"><circle cx="-17" cy="-9" r="6"/><circle cx="-17" cy="9" r="6"/><path d="M-12-6L22 10M-12 6L22-10"/></g>
+
+    """
+}

@@ -1,0 +1,38 @@
+// The page to print: the cross, with its cuts and folds.
+import markup
+import ./arms
+import ./cross { Arm }
+import ./layout { Layout }
+import ./svg
+
+pub const title = "Who Gets the Last Word"
+
+// One arm, where it's printed on the page.
+fn printed_arm(card: Layout, arm: Arm) -> Html {
+  cross.Placement { origin, scale } = arm.placement()
+  """
+    <clipPath id="edge-{arm}"><path d="{svg.through(arm.outline())}Z"/></clipPath>
+    <g id="arm-{arm}" clip-path="url(#edge-{arm})"><g transform="matrix({scale} 0 0 {scale} {origin.x} {origin.y})">
+    {arms.draw(card, arm.voice())}</g></g>
+
+    """
+}
+
+fn fold_line(arm: Arm) -> Html {
+  (start, end) = arm.crease()
+  """
+    <path class="fold" d="{svg.through([start, end])}" stroke="#000" stroke-width="2" stroke-dasharray="14 12"/>
+
+    """
+}
+
+pub fn draw(card: Layout) -> Text {
+  outline = svg.through(Arm.all.flat_map(arm => arm.outline()))
+  body: Html = """
+    {svg.rect(cross.page, 0, "#fff")}
+    {Arm.all.map(arm => printed_arm(card, arm))}
+    {Arm.all.map(arm => fold_line(arm))}
+    <path class="outline" d="{outline}Z" fill="none" stroke="#000" stroke-width="2"/>
+    """
+  svg.document(cross.page, title, body)
+}

@@ -1,0 +1,197 @@
+#!/usr/bin/env python3
+"""Cuts out and folds the SVG that the built program prints, as a person would, and reads it.
+
+It knows only what's on the page: the outline, the folds, the windows and the words.
+"""
+import itertools
+import os
+import re
+import subprocess
+import xml.etree.ElementTree as ElementTree
+from collections import namedtuple
+
+# A fold may be this far out, in tenths of a millimetre, without hiding a letter.
+SLACK = 6
+
+Box = namedtuple("Box", "left top right bottom")
+Words = namedtuple("Words", "text box is_upright")
+Layer = namedtuple("Layer", "words windows")
+
+
+def run(*arguments):
+    return subprocess.run(
+        [os.environ["PROGRAM"], *arguments], check=True, capture_output=True, encoding="utf-8"
+    ).stdout
+
+
+def numbers(text):
+    return [float(number) for number in re.findall(r"-?[\d.]+", text)]
+
+
+def points(path):
+    values = numbers(path.get("d"))
+    return list(zip(values[::2], values[1::2]))
+
+
+def mapped(box, move):
+    (x1, y1), (x2, y2) = move(box.left, box.top), move(box.right, box.bottom)
+    return Box(min(x1, x2), min(y1, y2), max(x1, x2), max(y1, y2))
+
+
+def overlap(a, b):
+    return a.left < b.right and b.left < a.right and a.top < b.bottom and b.top < a.bottom
+
+
+def window_holds(window, x, y):
+    box, radius = window
+    across = max(box.left + radius - x, x - box.right + radius, 0)
+    down = max(box.top + radius - y, y - box.bottom + radius, 0)
+    return across**2 + down**2 <= radius**2
+
+
+def shows_whole(window, box):
+    return all(
+        window_holds(window, x + dx, y + dy)
+        for x in (box.left, box.right)
+        for y in (box.top, box.bottom)
+        for dx, dy in ((SLACK, 0), (-SLACK, 0), (0, SLACK), (0, -SLACK))
+    )
+
+
+def window_rects(element):
+    return element.findall(".//{*}g[@class='window']/{*}rect")
+
+
+def rect_box(rect):
+    x, y, width, height = (float(rect.get(name)) for name in ("x", "y", "width", "height"))
+    return Box(x, y, x + width, y + height)
+
+
+def text_box(text):
+    """Keeps to whole numbers, so that words in one row are exactly level after any fold."""
+    x, y, width, size = (float(text.get(name)) for name in ("x", "y", "textLength", "font-size"))
+    return Box(x, y - round(0.68 * size), x + width, y + round(0.2 * size))
+
+
+def printing(arm):
+    a, b, c, d, e, f = numbers(arm.get("transform"))
+    return lambda x, y: (a * x + c * y + e, b * x + d * y + f)
+
+
+def fold(arm, middle):
+    """Folds an arm behind the middle panel, and turns the card over like a page."""
+    on_page = printing(arm)
+
+    def seen(x, y):
+        x, y = on_page(x, y)
+        x = 2 * min(max(x, middle.left), middle.right) - x
+        y = 2 * min(max(y, middle.top), middle.bottom) - y
+        return middle.right - x, y - middle.top
+
+    words = []
+    for text in arm.findall(".//{*}text"):
+        box = text_box(text)
+        first, last = seen(box.left, box.top), seen(box.right, box.bottom)
+        words.append(Words(text.text, mapped(box, seen), first[0] < last[0] and first[1] < last[1]))
+    windows = [(mapped(rect_box(rect), seen), float(rect.get("rx"))) for rect in window_rects(arm)]
+    return Layer(words, windows)
+
+
+def read(layers):
+    """Reads a stack from above. Returns the telling, and the part that the bottom layer gave."""
+    visible = []
+    for depth, layer in enumerate(layers):
+        for words in layer.words:
+            assert words.is_upright, words
+            over = [above.windows for above in layers[depth + 1 :]]
+            if all(any(overlap(box, words.box) for box, _ in windows) for windows in over):
+                assert all(any(shows_whole(w, words.box) for w in windows) for windows in over), words
+                visible.append((depth, words))
+    for (_, one), (_, other) in itertools.combinations(visible, 2):
+        assert not overlap(one.box, other.box), (one, other)
+    for words in layers[-1].words:
+        assert not any(overlap(box, words.box) for box, _ in layers[-1].windows), words
+    visible.sort(key=lambda item: (item[0] == 0, item[1].box.top, item[1].box.left))
+    return (
+        " ".join(words.text for _, words in visible),
+        " ".join(words.text for depth, words in visible if depth == 0),
+    )
+
+
+def count_pieces(cells):
+    pieces = 0
+    while cells:
+        pieces += 1
+        edge = [cells.pop()]
+        while edge:
+            x, y = edge.pop()
+            near = {(x + 1, y), (x - 1, y), (x, y + 1), (x, y - 1)} & cells
+            cells -= near
+            edge += near
+    return pieces
+
+
+def check_cuts(page, arms):
+    """On a grid of millimetres, the paper is one piece, and each window is a hole by itself."""
+    outline = points(page.find("{*}path[@class='outline']"))
+    edges = list(zip(outline, outline[1:] + outline[:1]))
+    windows = [
+        (mapped(rect_box(rect), printing(arm)), float(rect.get("rx")))
+        for arm in arms
+        for rect in window_rects(arm)
+    ]
+    paper, gaps = set(), set()
+    for row in range(210):
+        y = row * 10 + 0.5
+        crossings = [
+            x1 + (x2 - x1) * (y - y1) / (y2 - y1)
+            for (x1, y1), (x2, y2) in edges
+            if (y1 < y) != (y2 < y)
+        ]
+        near = [window for window in windows if window[0].top <= y <= window[0].bottom]
+        for column in range(279):
+            x = column * 10 + 0.5
+            is_inside = sum(crossing < x for crossing in crossings) % 2 == 1
+            is_paper = is_inside and not any(window_holds(window, x, y) for window in near)
+            (paper if is_paper else gaps).add((column, row))
+    assert count_pieces(paper) == 1
+    assert len(windows) == 6 and count_pieces(gaps) == 7
+
+
+def check(*arguments):
+    page = ElementTree.fromstring(run(*arguments))
+    ends = [end for line in page.findall("{*}path[@class='fold']") for end in points(line)]
+    middle = Box(*min(ends), *max(ends))
+    arms = [
+        group.find("{*}g") for group in page.findall("{*}g") if group.get("id", "").startswith("arm-")
+    ]
+    check_cuts(page, arms)
+
+    layers = [fold(arm, middle) for arm in arms]
+    [story] = [layer for layer in layers if not layer.windows]
+    flaps = [layer for layer in layers if layer.windows]
+    readings = [read([story, *order]) for order in itertools.permutations(flaps)]
+    promised = [line.strip() for line in run(*arguments, "--show", "tellings").splitlines()[1::3]]
+    assert len(set(promised)) == 6
+    assert sorted(telling for telling, _ in readings) == sorted(promised), readings
+    for telling, agreed in readings:
+        assert telling.endswith("gets the last word: " + agreed), telling
+
+
+for seed in range(25):
+    check("--seed", str(seed))
+
+check(
+    *("-s", "1", "Zoë & <Co>", "Ɛfua", "美咲"),
+    *("-m", "[Dad|Mum|Nana]’s hat blew off.", "-m", "We met a goat.", "-m", 'It said "baa"!'),
+    *("-a", "Yes!"),
+)
+
+# As much as the card holds.
+check(
+    *("-s", "2", "Oluwafunmilayo Adébáyọ̀-Williams"),
+    *("-m", "Long before it was light we all took [the ferry|a fishing boat] out to the far island."),
+    *("-m", "Halfway up the hill [a goat|two goats|a donkey] ate most of the only map that we had."),
+    *("-m", "So we sat down on the harbour wall and sang [hymns|rude songs] until Papa came for us."),
+    *("-a", "We all remember how very warm the water was that night."),
+)
