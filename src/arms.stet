@@ -8,13 +8,14 @@ import ./lettering { Font }
 import ./rows
 import ./story
 import ./svg { cream, ink }
+import ./wax { Cloth, Palette }
 
 const sun_gold = "#ffd23f"
 
-pub fn draw(card: Layout, voice: Voice) -> Html {
+pub fn draw(card: Layout, cloths: [Cloth; 3], voice: Voice) -> Html {
   match voice {
     :story => story_arm(card)
-    :sister(sister) => flap(card, sister)
+    :sister(sister) => flap(card, sister, cloths[Int(sister)])
   }
 }
 
@@ -42,36 +43,63 @@ fn story_arm(card: Layout) -> Html {
   Html.join(parts)
 }
 
-fn flap(card: Layout, sister: Sister) -> Html {
-  var parts: List<Html> = [svg.rect(cross.card, 0, "#ccc")]
+fn flap(card: Layout, sister: Sister, cloth: Cloth) -> Html {
+  palette = cloth.palette
+  var parts: List<Html> = [cloth.draw(Int(sister), cross.card)]
   for patch in card.rows.patches {
     if sister.has_window(spot_of(patch)) { continue }
-    parts.push(svg.rect(patch.box, 8, cream))
-    parts.push(patch_words(card, patch, :sister(sister), ink))
+    (backing, color) = match patch.content {
+      :linking(_) => (svg.rect(patch.box, 8, cream, palette.dark, 3), ink)
+      :detail(_) => (sewn_patch(patch.box, palette), palette.lettering)
+    }
+
+    parts.push(backing)
+    parts.push(patch_words(card, patch, :sister(sister), color))
   }
 
-  parts.push(name_tag(card, sister))
+  parts.push(name_tag(card, sister, palette))
   for window in card.windows(sister) { parts.push(cut_out(window)) }
 
   Html.join(parts)
 }
 
-fn name_tag(card: Layout, sister: Sister) -> Html {
+// A correction is in its sister's colour, so that it's plain whose it is when seen through a
+// window.
+fn sewn_patch(box: Rect, palette: Palette) -> Html {
+  """
+    {svg.rect(box.inset(-3), 11, cream, palette.dark, 3)}{svg.rect(box.inset(2), 7, palette.ground)}
+    <g stroke-dasharray="7 6" opacity=".8">{svg.rect(box.inset(7), 4, "none", palette.lettering, 2)}</g>
+    """
+}
+
+fn name_tag(card: Layout, sister: Sister, palette: Palette) -> Html {
   name = card.story.name(sister)
   small = Font { face: :plain, size: 34 }
   width = max(card.name_font.width(name), small.width(story.last_word)) + 2 * layout.tag_padding
   tag = Rect { ..layout.tag_area, right: layout.tag_area.left + width }
   Html.join([
-    svg.rect(tag, 14, cream),
-    svg.words(name, card.name_font, Point { x: tag.middle().x, y: tag.top + 49 }, ink),
-    svg.words(story.last_word, small, Point { x: tag.middle().x, y: tag.bottom - 34 }, ink),
+    sewn_patch(tag, palette),
+    svg.words(
+      name,
+      card.name_font,
+      Point { x: tag.middle().x, y: tag.top + 49 },
+      palette.lettering,
+    ),
+    svg.words(
+      story.last_word,
+      small,
+      Point { x: tag.middle().x, y: tag.bottom - 34 },
+      palette.lettering,
+    ),
   ])
 }
 
-// The scissors are drawn, since few fonts have them.
+// A pale rim keeps the cutting line clear of the pattern. The scissors are drawn, since few fonts
+// have them.
 fn cut_out(window: Window) -> Html {
   middle = window.box.middle()
   """
+    {svg.rect(window.box.inset(-7), window.radius + 7, cream)}
     <g class="window">{svg.rect(window.box, window.radius, "#fff", "#000", 2)}</g>
     <g transform="translate({middle.x} {middle.y})" fill="none" stroke="#888" stroke-width="3" stroke-linecap="round"><circle cx="-17" cy="-9" r="6"/><circle cx="-17" cy="9" r="6"/><path d="M-12-6L22 10M-12 6L22-10"/></g>
 

@@ -8,6 +8,7 @@ import ./quibble
 import ./sheet
 import ./stock
 import ./story { Story }
+import ./wax
 
 // Makes a folding card on which three sisters correct one holiday story.
 // It invents whatever you leave out.
@@ -87,6 +88,9 @@ fn lay_out(take story: Story) -> Layout {
 
 fn make(options: Options, seed: u64) -> Text {
   var rng = random.new(seed)
+
+  // These are chosen first, so that a seed keeps its cloths when the words are changed.
+  cloths = wax.choose_three(edit rng)
   given = stock.Given {
     names: read_names(options.names),
     memories: read_memories(options.memories, edit rng),
@@ -95,7 +99,7 @@ fn make(options: Options, seed: u64) -> Text {
 
   card = lay_out(stock.complete(given, edit rng))
   match options.show {
-    :sheet => sheet.draw(card)
+    :sheet => sheet.draw(card, cloths)
     :tellings => card.story.all_tellings()
   }
 }

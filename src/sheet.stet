@@ -4,16 +4,17 @@ import ./arms
 import ./cross { Arm }
 import ./layout { Layout }
 import ./svg
+import ./wax { Cloth }
 
 pub const title = "Who Gets the Last Word"
 
 // One arm, where it's printed on the page.
-fn printed_arm(card: Layout, arm: Arm) -> Html {
+fn printed_arm(card: Layout, cloths: [Cloth; 3], arm: Arm) -> Html {
   cross.Placement { origin, scale } = arm.placement()
   """
     <clipPath id="edge-{arm}"><path d="{svg.through(arm.outline())}Z"/></clipPath>
     <g id="arm-{arm}" clip-path="url(#edge-{arm})"><g transform="matrix({scale} 0 0 {scale} {origin.x} {origin.y})">
-    {arms.draw(card, arm.voice())}</g></g>
+    {arms.draw(card, cloths, arm.voice())}</g></g>
 
     """
 }
@@ -26,11 +27,11 @@ fn fold_line(arm: Arm) -> Html {
     """
 }
 
-pub fn draw(card: Layout) -> Text {
+pub fn draw(card: Layout, cloths: [Cloth; 3]) -> Text {
   outline = svg.through(Arm.all.flat_map(arm => arm.outline()))
   body: Html = """
     {svg.rect(cross.page, 0, "#fff")}
-    {Arm.all.map(arm => printed_arm(card, arm))}
+    {Arm.all.map(arm => printed_arm(card, cloths, arm))}
     {Arm.all.map(arm => fold_line(arm))}
     <path class="outline" d="{outline}Z" fill="none" stroke="#000" stroke-width="2"/>
     """
