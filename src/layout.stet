@@ -40,10 +40,8 @@ fn fit_names(names: [Text; 3]) -> Font {
   room = tag_area.width() - 2 * tag_padding
   var font = Font { face: :bold_italic, size: 70 }
   for name in names {
-    while font.width(name) > room {
-      if font.size == 26 { fail TooLong.name(name) }
-      font.size -= 1
-    }
+    font = font.shrunk_to_fit(name, room)
+    if font.size < 26 { fail TooLong.name(name) }
   }
 
   font

@@ -41,6 +41,13 @@ pub fn Font.width(self, text: Str) -> Int {
   (thousandths * @size).ceil_div(1000)
 }
 
+// The largest font, up to this one, in which the text is no wider than `room`.
+pub fn Font.shrunk_to_fit(self, text: Str, room: Int) -> Font {
+  var font = self
+  while font.width(text) > room { font.size -= 1 }
+  font
+}
+
 // From the top of an "l" to the bottom of a "y".
 pub fn Font.height(self) -> Int { (@size * 9).ceil_div(10) }
 
@@ -53,4 +60,10 @@ test "words are measured letter by letter" {
   expect font.width("Inès") == font.width("Ines")
   expect font.width("海") == 1100
   expect Font { face: :bold_italic, size: 40 }.width("Ama") == 78
+}
+
+test "a font shrinks only as far as it has to" {
+  font = Font { face: :plain, size: 40 }
+  expect font.shrunk_to_fit("no", 100) == font
+  expect font.shrunk_to_fit("no", 25).size == 25
 }

@@ -4,6 +4,7 @@ import random
 import system
 import ./layout { Layout }
 import ./memory
+import ./preview
 import ./quibble
 import ./sheet
 import ./stock
@@ -17,7 +18,7 @@ data Options {
   memories: List<Text>,  // up to three that they dispute, such as "We met [a goat|two goats]."
   agreed: Text?,         // the one that they all remember, such as "The water was warm."
   seed: u64?,            // the same number makes the same card again
-  show: View = :sheet,   // what to make: the SVG to print, or the six tellings as text
+  show: View = :sheet,   // the SVG to print, an SVG of all six foldings, or their words
   out: cli.File?,        // save it here, and don't print it
 }
   where names.size <= 3, "a card has only three sisters",
@@ -32,7 +33,7 @@ Options is cli.Cli {
   out as "-o --out FILE"
 }
 
-type View = sheet | tellings
+type View = sheet | folded | tellings
 
 // A seed that the program chooses is short enough to type in again.
 const fresh_seeds = 1_000_000
@@ -100,6 +101,7 @@ fn make(options: Options, seed: u64) -> Text {
   card = lay_out(stock.complete(given, edit rng))
   match options.show {
     :sheet => sheet.draw(card, cloths)
+    :folded => preview.draw(card, cloths)
     :tellings => card.story.all_tellings()
   }
 }

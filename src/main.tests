@@ -90,3 +90,13 @@ test "words that don't fit are refused, and nothing is saved" with scenarios {
     expect read_file("card.svg") is none
   })
 }
+
+test "the preview stacks the story and three flaps in each order" with scenarios {
+  with_tool(() => {
+    printed = run_command("{holiday} --show folded").stdout
+    expect printed.count("#folded-") == 6 * 4
+    (above, _) = printed.cut_text(">Efua, then Abena, then Ama<")
+    stack = above.split_text("#folded-").list().last_items(4).map(part => part.cut('\'').0)
+    expect stack == ["left", "right", "bottom", "top"]
+  })
+}

@@ -9,7 +9,7 @@ import ./wax { Cloth }
 pub const title = "Who Gets the Last Word"
 
 // One arm, where it's printed on the page.
-fn printed_arm(card: Layout, cloths: [Cloth; 3], arm: Arm) -> Html {
+pub fn printed_arm(card: Layout, cloths: [Cloth; 3], arm: Arm) -> Html {
   cross.Placement { origin, scale } = arm.placement()
   """
     <clipPath id="edge-{arm}"><path d="{svg.through(arm.outline())}Z"/></clipPath>
