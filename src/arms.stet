@@ -10,7 +10,8 @@ import ./story
 import ./svg { cream, ink }
 import ./wax { Cloth, Palette }
 
-const sun_gold = "#ffd23f"
+// The picture behind the story. Its sun lies under `layout.sun`.
+const seaside: Html = embed "seaside.html"
 
 pub fn draw(card: Layout, cloths: [Cloth; 3], voice: Voice) -> Html {
   match voice {
@@ -29,12 +30,14 @@ fn patch_words(card: Layout, patch: rows.Patch, voice: Voice, color: Str) -> Htm
 }
 
 fn story_arm(card: Layout) -> Html {
-  var parts: List<Html> = [svg.rect(cross.card, 0, cream)]
-  for patch in card.rows.patches { parts.push(patch_words(card, patch, :story, ink)) }
+  var parts: List<Html> = [seaside]
+  for patch in card.rows.patches {
+    if patch.content is :detail(_) { parts.push(svg.rect(patch.box, 8, "#ffe9c2")) }
+    parts.push(patch_words(card, patch, :story, ink))
+  }
 
-  parts.push(svg.rect(layout.sun.inset(-12), layout.sun.width(), sun_gold))
   lead_in = Font { face: :plain, size: 38 }
-  parts.push(svg.words("And this much is certain:", lead_in, layout.tag_area.middle(), ink))
+  parts.push(svg.words("And this much is certain:", lead_in, Point { x: 380, y: 420 }, ink))
   for line in card.sun_lines {
     middle = Point { x: layout.sun.middle().x, y: line.middle }
     parts.push(svg.words(line.text, line.font, middle, ink))
@@ -104,4 +107,9 @@ fn cut_out(window: Window) -> Html {
     <g transform="translate({middle.x} {middle.y})" fill="none" stroke="#888" stroke-width="3" stroke-linecap="round"><circle cx="-17" cy="-9" r="6"/><circle cx="-17" cy="9" r="6"/><path d="M-12-6L22 10M-12 6L22-10"/></g>
 
     """
+}
+
+test "the picture's sun is where the round window is" {
+  middle = layout.sun.middle()
+  expect seaside.text().contains("translate({middle.x} {middle.y})")
 }
