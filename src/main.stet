@@ -100,7 +100,7 @@ fn make(options: Options, seed: u64) -> Text {
 
   card = lay_out(stock.complete(given, edit rng))
   match options.show {
-    :sheet => sheet.draw(card, cloths)
+    :sheet => sheet.draw(card, cloths, seed)
     :folded => preview.draw(card, cloths)
     :tellings => card.story.all_tellings()
   }

@@ -100,3 +100,12 @@ test "the preview stacks the story and three flaps in each order" with scenarios
     expect stack == ["left", "right", "bottom", "top"]
   })
 }
+
+test "the sheet names the sisters, and the seed that makes it again" with scenarios {
+  with_tool(() => {
+    printed = run_command("Ama Efua Abena").stdout
+    expect printed.contains(">Ama, Efua and Abena<")
+    (_, some(rest)) = printed.cut_text("--seed ") else panic("the sheet has no seed")
+    expect run_command("Ama Efua Abena --seed {rest.cut('<').0}").stdout == printed
+  })
+}

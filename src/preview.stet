@@ -1,6 +1,7 @@
 // Shows the card folded in each of the six orders. It's made from the arms as they're printed on
 // the sheet, by the same reflections that folding makes.
 import markup
+import ./captions
 import ./cross { Arm, card, middle }
 import ./folding { Order, Voice }
 import ./geometry { Point, Rect }
@@ -76,5 +77,5 @@ pub fn draw(plan: Layout, cloths: [Cloth; 3]) -> Text {
     parts.push(folded(plan, order, corner))
   }
 
-  svg.document(page, sheet.title, Html.join(parts))
+  svg.document(page, captions.title, Html.join(parts))
 }

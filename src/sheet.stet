@@ -1,12 +1,11 @@
 // The page to print: the cross, with its cuts and folds.
 import markup
 import ./arms
+import ./captions
 import ./cross { Arm }
 import ./layout { Layout }
 import ./svg
 import ./wax { Cloth }
-
-pub const title = "Who Gets the Last Word"
 
 // One arm, where it's printed on the page.
 pub fn printed_arm(card: Layout, cloths: [Cloth; 3], arm: Arm) -> Html {
@@ -27,13 +26,26 @@ fn fold_line(arm: Arm) -> Html {
     """
 }
 
-pub fn draw(card: Layout, cloths: [Cloth; 3]) -> Text {
+// The page is a grid of three panels by three. `column` and `row` count from the middle one.
+fn in_panel(column: Int, row: Int, content: Html) -> Html {
+  x = cross.middle.left + column * cross.card.width()
+  y = cross.middle.top + row * cross.card.height()
+  "<g transform='translate({x} {y})'>{content}</g>\n"
+}
+
+pub fn draw(card: Layout, cloths: [Cloth; 3], seed: u64) -> Text {
+  var panels: List<Html> = [in_panel(0, 0, captions.back(card.story, cloths))]
+  for index, step in captions.instructions(seed) {
+    panels.push(in_panel(index % 2 * 2 - 1, index / 2 * 2 - 1, step))
+  }
+
   outline = svg.through(Arm.all.flat_map(arm => arm.outline()))
   body: Html = """
     {svg.rect(cross.page, 0, "#fff")}
+    {panels}
     {Arm.all.map(arm => printed_arm(card, cloths, arm))}
     {Arm.all.map(arm => fold_line(arm))}
     <path class="outline" d="{outline}Z" fill="none" stroke="#000" stroke-width="2"/>
     """
-  svg.document(cross.page, title, body)
+  svg.document(cross.page, captions.title, body)
 }
