@@ -77,17 +77,13 @@ fn sewn_patch(box: Rect, palette: Palette) -> Html {
 
 fn name_tag(card: Layout, sister: Sister, palette: Palette) -> Html {
   name = card.story.name(sister)
+  large = card.name_fonts[Int(sister)]
   small = Font { face: :plain, size: 34 }
-  width = max(card.name_font.width(name), small.width(story.last_word)) + 2 * layout.tag_padding
+  width = max(large.width(name), small.width(story.last_word)) + 2 * layout.tag_padding
   tag = Rect { ..layout.tag_area, right: layout.tag_area.left + width }
   Html.join([
     sewn_patch(tag, palette),
-    svg.words(
-      name,
-      card.name_font,
-      Point { x: tag.middle().x, y: tag.top + 49 },
-      palette.lettering,
-    ),
+    svg.words(name, large, Point { x: tag.middle().x, y: tag.top + 49 }, palette.lettering),
     svg.words(
       story.last_word,
       small,

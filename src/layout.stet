@@ -25,25 +25,21 @@ pub data Window { box: Rect, radius: Int }
 
 pub data Line { text: Text, font: Font, middle: Int }
 
-pub data Layout { story: Story, rows: Rows, sun_lines: List<Line>, name_font: Font }
+pub data Layout { story: Story, rows: Rows, sun_lines: List<Line>, name_fonts: [Font; 3] }
 
 pub type TooLong = memories | agreed | name(Text)
 
 pub fn Layout.new(take story: Story) -> Layout {
   arranged = rows.arrange(story) else fail TooLong.memories
   sun_lines = fit_in_sun(story.agreed) else fail TooLong.agreed
-  name_font = fit_names(story.names)
-  Layout { story, rows: arranged, sun_lines, name_font }
+  name_fonts = [fit_name(story.names[0]), fit_name(story.names[1]), fit_name(story.names[2])]
+  Layout { story, rows: arranged, sun_lines, name_fonts }
 }
 
-fn fit_names(names: [Text; 3]) -> Font {
+fn fit_name(name: Str) -> Font {
   room = tag_area.width() - 2 * tag_padding
-  var font = Font { face: :bold_italic, size: 70 }
-  for name in names {
-    font = font.shrunk_to_fit(name, room)
-    if font.size < 26 { fail TooLong.name(name) }
-  }
-
+  font = Font { face: :bold_italic, size: 70 }.shrunk_to_fit(name, room)
+  if font.size < 26 { fail TooLong.name(name) }
   font
 }
 

@@ -21,10 +21,11 @@ test "the agreed sentence is wrapped to the circle" {
   expect layout_of(Given { agreed: long }).sun_lines.map(line => line.text).join(" ") == long
 }
 
-test "a long name is set smaller" {
+test "a long name is set smaller, and its sisters' names aren't" {
   name = "Oluwafunmilayo Adébáyọ̀-Williams"
-  font = layout_of(Given { names: [name] }).name_font
-  expect font.size < 70 and font.width(name) <= tag_area.width() - 2 * tag_padding
+  fonts = layout_of(Given { names: [name] }).name_fonts
+  expect fonts[1].size == 70 and fonts[2].size == 70
+  expect fonts[0].size < 70 and fonts[0].width(name) <= tag_area.width() - 2 * tag_padding
 }
 
 test "what can't fit is refused" {
