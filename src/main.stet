@@ -117,5 +117,9 @@ fn main() -> u8 {
     return io.report(1, "lastword: {e}")
   }
 
+  if options.seed is none {
+    Log.line("lastword: to make this card again, add --seed {seed}")
+  }
+
   0
 }

@@ -3,7 +3,7 @@ import server/scenarios { CommandResult, read_file, run_command }
 
 fn with_tool(scene: fn()) { scenarios.run(main, autostart: false, scene) }
 
-const holiday = "Ama Efua Abena -m 'We took [the ferry|a boat|a raft].' "
+const holiday = "-s 1 Ama Efua Abena -m 'We took [the ferry|a boat|a raft].' "
   + "-m 'We met [a goat|two goats].' -m '[Dad|Mum|Nana] sang.' -a 'The water was warm.'"
 
 fn refusal(message: Str) -> CommandResult {
@@ -107,5 +107,13 @@ test "the sheet names the sisters, and the seed that makes it again" with scenar
     expect printed.contains(">Ama, Efua and Abena<")
     (_, some(rest)) = printed.cut_text("--seed ") else panic("the sheet has no seed")
     expect run_command("Ama Efua Abena --seed {rest.cut('<').0}").stdout == printed
+  })
+}
+
+test "a seed that the program chose is reported, so that a preview can be printed" with scenarios {
+  with_tool(() => {
+    first = run_command("--show tellings")
+    option = first.stderr.trim_prefix("lastword: to make this card again, add ").trim()
+    expect run_command("--show tellings {option}") == CommandResult { stdout: first.stdout }
   })
 }
