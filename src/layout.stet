@@ -54,6 +54,9 @@ fn is_inside_sun(line: Line) -> Bool {
 fn fit_in_sun(sentence: Str) -> List<Line>? {
   for size in reverse 22..=38 {
     font = Font { face: :bold_italic, size }
+
+    // Words that would cover more than the sun's whole square aren't worth wrapping.
+    if font.width(sentence) * size > sun.width() * sun.height() { continue }
     for width in reverse sun.width() / 3..=sun.width() {
       texts = wrapping.at_spaces(sentence, F64(width), word => F64(font.width(word)))
       first = sun.middle().y - (texts.size - 1) * size / 2

@@ -70,7 +70,12 @@ fn read_memories(typed: [Text], edit rng: random.Rng) -> List<memory.Memory> {
 }
 
 fn read_agreed(typed: Text?) -> Text? {
-  memory.parse_sentence(try typed) catch problem {
+  text = try typed
+  if text.has('|') {
+    fail Refusal { message: "--agreed can have only one version" }
+  }
+
+  memory.parse_sentence(text) catch problem {
     fail Refusal { message: "--agreed {problem.message}" }
   }
 }
@@ -78,8 +83,8 @@ fn read_agreed(typed: Text?) -> Text? {
 fn lay_out(take story: Story) -> Layout {
   Layout(story) catch too_long {
     message = match too_long {
-      :memories => "the memories are too long for the card, which holds about 250 letters"
-      :agreed => "--agreed is too long for its small window, which holds about 55 letters"
+      :memories => "the memories are too long for the card, which holds about 300 letters"
+      :agreed => "--agreed is too long for its small window, which holds about 60 letters"
       :name(name) => "the name {name} is too long for its flap, which holds about 35 letters"
     }
 

@@ -42,6 +42,8 @@ test "a refusal says which words are at fault" with scenarios {
     expect run_command(holiday.replace("Efua", "' '")) == refusal("name 2 is blank")
     expect run_command(holiday.replace("Nana", "mum"))
       == refusal("memory 3 gives both sisters the same version")
+    expect run_command(holiday.replace("warm.", "[warm|cold]."))
+      == refusal("--agreed can have only one version")
     expect run_command(holiday.replace("warm.", "warm"))
       == refusal("--agreed has to be a whole sentence that ends with . or ! or ?")
   })

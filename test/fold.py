@@ -187,11 +187,23 @@ check(
     *("-a", "Yes!"),
 )
 
-# As much as the card holds.
+# Five rows, which is as many as the card holds.
 check(
     *("-s", "2", "Oluwafunmilayo Adébáyọ̀-Williams"),
-    *("-m", "Long before it was light we all took [the ferry|a fishing boat] out to the far island."),
-    *("-m", "Halfway up the hill [a goat|two goats|a donkey] ate most of the only map that we had."),
-    *("-m", "So we sat down on the harbour wall and sang [hymns|rude songs] until Papa came for us."),
-    *("-a", "We all remember how very warm the water was that night."),
+    "-m",
+    "Long before it was light, and with all of our bags, we took [the ferry|a fishing boat]"
+    " out to the far island.",
+    "-m",
+    "Halfway up the very steep hill [a goat|two goats|a donkey] ate most of the only map"
+    " that we had with us.",
+    "-m",
+    "So we sat down in a row on the harbour wall and sang [hymns|rude songs] until Papa came"
+    " to look for us.",
+    *("-a", "We all remember how very warm the water was on that last night."),
 )
+
+# Nearly the longest argument that a system will pass is refused, and promptly.
+for option in ("--", "-m", "-a"):
+    command = [os.environ["PROGRAM"], option, "ab " * 40_000 + "c."]
+    refused = subprocess.run(command, capture_output=True, timeout=30)
+    assert refused.returncode == 2 and not refused.stdout, refused.returncode
