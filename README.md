@@ -2,3 +2,61 @@
 
 A printable folding card in which three sisters' cut-out flaps correct one holiday story, with a
 different telling for every folding order.
+
+The command writes an SVG of a paper cross. One arm is the story, and the other three are the
+sisters, each in her own wax print. Each pair of them disagrees about one detail, and whichever of
+the two lies higher wins. One round window passes through all three, to the thing they all remember.
+
+## Making a card
+
+`stet build` writes the program to tmp/main.
+
+    tmp/main -o card.svg
+
+    tmp/main Ama Efua Abena -o card.svg \
+      -m "We took [the ferry|a fishing boat|a raft] to the island." \
+      -m "We met a goat." \
+      -m "Papa lost his hat." \
+      --agreed "The water was so warm."
+
+    tmp/main --seed 5 --show folded -o preview.svg
+    tmp/main --seed 5 --show tellings
+
+Give up to three names, up to three memories and one `--agreed` sentence. It invents the rest.
+
+- A memory is a whole sentence, with its full stop. In its brackets go the story's version of a
+  detail, and then two sisters' corrections. With only one correction, the elder of the two sides
+  with the story.
+- Without brackets, the sisters correct a thing that they know, such as "the ferry" or "a goat", or
+  else argue about when it happened.
+- `--show folded` draws the card in all six orders, and `--show tellings` prints their words.
+- The same `--seed` and words make the same card. If you give no seed, it tells you the one it chose.
+
+Print the sheet landscape, on one side of A4 or Letter. Cut out the cross and its six windows, and
+lay it face down. Fold in the story, and then the sisters in any order. The card is 88 × 64 mm.
+
+## What's proved
+
+These are about the card's plan. That the SVG follows the plan is only tested.
+
+- Any two folding orders differ in at least one of the three memories. This rests on the two
+  sisters' versions being different, which is checked on every run.
+- Each pair of sisters patches exactly one detail in common. The agreed sentence is the only part of
+  the story that shows through all three flaps.
+- Folding brings every point of every arm to its place on the card, upright and not mirrored, for
+  paper with no thickness.
+- No two of the memories' patches touch, and they run in reading order. That they stay in their part
+  of the card is checked on every run.
+- No window touches another on its flap, or that flap's patches or name. Each stays 2 mm inside a
+  fixed rectangle. That the outline goes around this rectangle is only tested.
+
+## What's only tested
+
+- test/fold.py cuts out and folds the program's real SVG, for 27 cards in all six orders. The cross
+  stays in one piece, the words are upright and show whole even if a fold is 0.6 mm out, and they
+  read as `--show tellings` says.
+- No word of a memory is lost or moved, and each fits its patch, going by the widths of Times.
+- No two sisters share a motif or a hue.
+- Invented memories begin and end as sentences. Their grammar was checked by reading them.
+
+No card has been folded on real paper yet.
