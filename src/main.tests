@@ -71,6 +71,89 @@ test "the sisters correct a memory that has no brackets" with scenarios {
   })
 }
 
+// What Ama, Efua and Abena's card prints, given each memory as its elder and younger sister tell
+// it.
+fn tellings(elder: [Str; 3], younger: [Str; 3]) -> CommandResult {
+  ending = "gets the last word: The water was warm."
+  stdout = """
+    Ama, then Efua, then Abena
+      {younger[0]} {younger[1]} {younger[2]} Abena {ending}
+
+    Ama, then Abena, then Efua
+      {younger[0]} {elder[1]} {younger[2]} Efua {ending}
+
+    Efua, then Ama, then Abena
+      {elder[0]} {younger[1]} {younger[2]} Abena {ending}
+
+    Efua, then Abena, then Ama
+      {elder[0]} {younger[1]} {elder[2]} Ama {ending}
+
+    Abena, then Ama, then Efua
+      {younger[0]} {elder[1]} {elder[2]} Efua {ending}
+
+    Abena, then Efua, then Ama
+      {elder[0]} {elder[1]} {elder[2]} Ama {ending}
+
+    """
+  CommandResult { stdout }
+}
+
+fn tell(memories: [Str; 3], seed: u32 = 1) -> CommandResult {
+  options = memories.map(text => "-m '{text}'").join(" ")
+  run_command("-s {seed} --show tellings Ama Efua Abena {options} -a 'The water was warm.'")
+}
+
+test "a memory is kept whole, and its place picks the sentence that follows" with scenarios {
+  rain = "It rained all week."
+  snack = "On Sunday we ate kelewele at midnight."
+  lost = `Dad asked, "Are we lost?"`
+  with_tool(() => {
+    expect tell([rain, snack, lost], seed: each(1, 77)) == tellings(
+      ["{rain} We cheered.", "{snack} It was wonderful.", "{lost} We still laugh about it."],
+      ["{rain} We sulked.", "{snack} It was dreadful.", "{lost} We still argue about it."],
+    )
+  })
+}
+
+test "a kept memory is only tidied, and may be a quotation or several sentences" with scenarios {
+  quote = "Mum said “never again.”"
+  treat = "We had ice cream every morning!"
+  chase = "A goat ate my sandal. Papa chased it."
+  with_tool(() => {
+    expect tell([quote, "we had  ice cream every morning!", chase]) == tellings(
+      ["{quote} We cheered.", "{treat} It was wonderful.", "{chase} We still laugh about it."],
+      ["{quote} We sulked.", "{treat} It was dreadful.", "{chase} We still argue about it."],
+    )
+  })
+}
+
+test "no sentence follows a memory with brackets or a corrected thing" with scenarios {
+  coast = "We went to Cape Coast in 1998."
+  drive = "The drive took all day…"
+  with_tool(() => {
+    expect tell(["We took the ferry to Gozo.", coast, "We saw [a turtle|a shark]."]) == tellings(
+      ["We took a fishing boat to Gozo.", "{coast} It was wonderful.", "We saw a turtle."],
+      ["We took the mail boat to Gozo.", "{coast} It was dreadful.", "We saw a shark."],
+    )
+
+    expect tell(["There was a goat.", "We met a goat.", drive]) == tellings(
+      ["There was a goat. We cheered.", "We met two goats.", "{drive} We still laugh about it."],
+      [
+        "There was a goat. We sulked.",
+        "We met a small donkey.",
+        "{drive} We still argue about it.",
+      ],
+    )
+  })
+}
+
+test "a memory without its stop is refused" with scenarios {
+  with_tool(() => {
+    expect run_command("--seed 1 --show tellings -m 'It rained all week'")
+      == refusal("memory 1 has to be a whole sentence that ends with . or ! or ?")
+  })
+}
+
 test "the sheet is printed, or saved" with scenarios {
   with_tool(() => {
     printed = run_command("--seed 1").stdout
