@@ -147,6 +147,45 @@ test "no sentence follows a memory with brackets or a corrected thing" with scen
   })
 }
 
+// None of these is a thing that the sisters correct, though some come close.
+table Phrase | text: Str {
+  plain      | "it rained"
+  timed      | "at midnight"
+  near_miss  | "a goat herder"
+  longer     | "a goatee"
+  quoting    | `Dad said, "no`
+  aside      | "(R&R)"
+  accented   | "élise’s"
+  stop       | "Yes!"
+}
+
+table Ending | text: Str {
+  stop       | "."
+  stops      | "?!"
+  ellipsis   | "…"
+  spaced     | " !"
+  quote      | `?"`
+  quotes     | ".’”"
+  aside      | ".)"
+}
+
+type Phrases = List<Phrase> where it.size <= 3
+data Typed { phrases: Phrases, ending: Ending }
+
+fn Typed.after(self, opening: Str) -> Text {
+  ([opening] + @phrases.map(phrase => phrase.text)).join(" ") + @ending.text
+}
+
+test "every telling has my memories word for word" (typed: [Typed; 3], seed: u32) with scenarios {
+  memories = [typed[0].after("First"), typed[1].after("Next"), typed[2].after("Last")]
+  with_tool(() => {
+    printed = tell([memories[0], memories[1], memories[2]], seed).stdout
+    told = printed.lines().filter(line => line.starts_with(" "))
+    expect told.size == 6
+    for telling in told { expect memories.all(whole => telling.contains(" {whole} ")) }
+  })
+}
+
 test "a memory without its stop is refused" with scenarios {
   with_tool(() => {
     expect run_command("--seed 1 --show tellings -m 'It rained all week'")

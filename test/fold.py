@@ -159,6 +159,7 @@ def check_cuts(page, arms):
 
 
 def check(*arguments):
+    """Returns what the story arm says by itself, and then the six tellings of the folded card."""
     page = ElementTree.fromstring(run(*arguments))
     ends = [end for line in page.findall("{*}path[@class='fold']") for end in points(line)]
     middle = Box(*min(ends), *max(ends))
@@ -176,6 +177,7 @@ def check(*arguments):
     assert sorted(telling for telling, _ in readings) == sorted(promised), readings
     for telling, agreed in readings:
         assert telling.endswith("gets the last word: " + agreed), telling
+    return [read([story])[0], *(telling for telling, _ in readings)]
 
 
 for seed in range(25):
@@ -186,6 +188,21 @@ check(
     *("-m", "[Dad|Mum|Nana]’s hat blew off.", "-m", "We met a goat.", "-m", 'It said "baa"!'),
     *("-a", "Yes!"),
 )
+
+# In any place, a memory with no brackets and no known thing is on the card word for word.
+EVERYDAY = [
+    "It rained all week.",
+    "On Sunday we ate kelewele at midnight.",
+    'Dad asked, "Are we lost?"',
+    "Mum said “never again.”",
+    "A goat ate my sandal. Papa chased it.",
+    "The drive took all day…",
+    "We stayed at a B&B (it was <awful>!)",
+]
+for seed in range(len(EVERYDAY)):
+    memories = (EVERYDAY * 2)[seed : seed + 3]
+    for reading in check("-s", str(seed), *(f"--memory={memory}" for memory in memories)):
+        assert re.match(" .*".join(map(re.escape, memories)) + " ", reading), reading
 
 # Five rows, which is as many as the card holds.
 check(
