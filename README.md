@@ -28,7 +28,16 @@ Give up to three names, up to three memories and one `--agreed` sentence. It inv
   detail, and then two sisters' corrections. With only one correction, the elder of the two sides
   with the story.
 - Without brackets, the sisters correct a thing that they know, such as "the ferry" or "a goat", or
-  else argue about when it happened.
+  else keep your memory whole and dispute a separate sentence after it. The memory's place picks
+  that sentence, whatever the seed, and its versions are the story's, the elder's and the younger's:
+  1. `We [smiled|cheered|sulked].`
+  2. `It was [fine|wonderful|dreadful].`
+  3. `We still [talk|laugh|argue] about it.`
+
+  So the story reads "It rained all week. We smiled.", and the tellings have "We cheered." or "We
+  sulked." Your words only get their spaces tidied and a first capital. The added sentence takes room
+  on the card, and what doesn't fit is refused.
+- Only brackets let you choose what's disputed.
 - `--show folded` draws the card in all six orders, and `--show tellings` prints their words.
 - The same `--seed` and words make the same card. If you give no seed, it tells you the one it chose.
 
@@ -52,10 +61,12 @@ These are about the card's plan. That the SVG follows the plan is only tested.
 
 ## What's only tested
 
-- test/fold.py cuts out and folds the program's real SVG, for 27 cards in all six orders. The cross
+- test/fold.py cuts out and folds the program's real SVG, for 34 cards in all six orders. The cross
   stays in one piece, the words are upright and show whole even if a fold is 0.6 mm out, and they
   read as `--show tellings` says.
 - No word of a memory is lost or moved, and each fits its patch, going by the widths of Times.
+- Unless the sisters correct a known thing in it, a memory without brackets appears word for word,
+  on the story arm and in all six tellings.
 - No two sisters share a motif or a hue.
 - Invented memories begin and end as sentences. Their grammar was checked by reading them.
 

@@ -186,6 +186,27 @@ test "every telling has my memories word for word" (typed: [Typed; 3], seed: u32
   })
 }
 
+test "a seed that's printed on a card still invents the same things around my memory"
+    with scenarios {
+  with_tool(() => {
+    printed = run_command("-s 5 -m 'It rained all week.' --show tellings").stdout
+    expect printed.lines()[..2] == [
+      "Nia, then Imani, then Sari",
+      "  It rained all week. We sulked. We danced at the bus stop by mistake. "
+        + "We left behind a cousin. Sari gets the last word: Mama laughed and laughed.",
+    ]
+  })
+}
+
+test "the added sentences take room on the card" with scenarios {
+  long = "We " + "sang and ".repeat(10) + "sang"
+  with_tool(() => {
+    expect tell(["{long} [on|up].", "{long} [on|up].", "{long} [on|up]."]).exit_code == 0
+    expect tell(["{long} on.", "{long} on.", "{long} on."])
+      == refusal("the memories are too long for the card, which holds about 300 letters")
+  })
+}
+
 test "a memory without its stop is refused" with scenarios {
   with_tool(() => {
     expect run_command("--seed 1 --show tellings -m 'It rained all week'")

@@ -14,7 +14,7 @@ pub table Problem | message: Str {
 // A disputed detail, as the story has it and as each of the two sisters corrects it.
 pub data Versions { original: Text, elder: Text, younger: Text } where elder != younger
 
-// One sentence. `before` and `after` may be empty, and have no spaces at their ends.
+// A sentence or more. `before` and `after` may be empty, and have no spaces at their ends.
 pub data Memory { before: Text, versions: Versions, after: Text }
 
 pub fn Memory.sentence_with(self, version: Str) -> Text {

@@ -23,11 +23,11 @@ const swaps: List<Text> = [
   "the beach|the pier|the rocks",
 ]
 
-// These suit almost any sentence. There's a list for each memory, so that none is used twice.
-const occasions: [List<Text>; 3] = [
-  ["on the first day|on Tuesday|a day late", "at dawn|at noon|after dark"],
-  ["before lunch|after lunch|twice", "on Sunday|on Friday|every day"],
-  ["on the last day|on the last night|that first week", "at dusk|at midnight|at breakfast"],
+// One for each place in the story. Each is a sentence by itself, so it can follow any memory.
+const afterthoughts: [Text; 3] = [
+  "We [smiled|cheered|sulked].",
+  "It was [fine|wonderful|dreadful].",
+  "We still [talk|laugh|argue] about it.",
 ]
 
 const prepositions: List<Text> = ["across", "at", "by", "for", "from", "in", "on", "to", "with"]
@@ -51,7 +51,7 @@ fn depends_on_number(words: Str) -> Bool {
 }
 
 // Reads the memory at this position in the story. If it doesn't say what's disputed, the sisters
-// correct a thing that they know, or else argue about when it happened.
+// correct a thing that they know, or else leave it whole and dispute a sentence that follows it.
 pub fn disputed(typed: Str, position: Int, edit rng: Rng) -> Memory {
   require 0 <= position < 3
 
@@ -64,6 +64,8 @@ pub fn disputed(typed: Str, position: Int, edit rng: Rng) -> Memory {
     }
   }
 
-  choices = occasions[position]
-  memory.parse("{words} [{choices[rng.below(choices.size)]}]{ending}")
+  // Cards are made again from their seeds. Without this draw, a seed that's already printed on one
+  // would invent other names and memories.
+  _ = rng.below(2)
+  memory.parse("{sentence} {afterthoughts[position]}")
 }

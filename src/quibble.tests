@@ -13,16 +13,23 @@ test "a thing that the sisters know is corrected" {
   }
 }
 
-test "where a swap could break the grammar, they argue about when it happened" {
+test "where a swap could break the grammar, they dispute a sentence of their own" {
   words = each("There was a goat", "We met a goat herder", "A goat bit us", "We saw a goatee")
-  told = as_the_younger_tells("{words}.")
-  expect told == "{words} a day late." or told == "{words} after dark."
+  expect as_the_younger_tells("{words}.") == "{words}. We sulked."
 }
 
-test "every occasion makes a dispute" {
-  for occasion in occasions[each(0..3)] {
-    expect memory.parse("We swam [{occasion}].").before == "We swam"
-  }
+test "each place has its own sentence, in the story's version and the two sisters'" (seed: u32) {
+  (position, expected) = each(
+    (0, ["We smiled.", "We cheered.", "We sulked."]),
+    (1, ["It was fine.", "It was wonderful.", "It was dreadful."]),
+    (2, ["We still talk about it.", "We still laugh about it.", "We still argue about it."]),
+  )
+
+  var rng = random.new(seed)
+  remembered = disputed("We swam.", position, edit rng)
+  memory.Versions { original, elder, younger } = remembered.versions
+  expect [original, elder, younger].map(version => remembered.sentence_with(version))
+    == expected.map(added => "We swam. {added}")
 }
 
 test "brackets are obeyed, and half-written ones are refused" {
