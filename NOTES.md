@@ -1,5 +1,11 @@
 # Notes
 
+## Open questions
+- **Should a known thing be left alone in a quotation, or where it's the subject of a clause?** The
+  owner asked for these corrections to stay unchanged, so they do. But they can misquote someone, as
+  when `Dad asked, "Did you bring the map?"` gets "the menu". They can also break the grammar that
+  the program answers for, as in "We heard that two goats on the hill eats hats."
+
 ## Rules that must always hold
 1. The six folding orders tell six different holidays, and each pair of sisters disagrees about
    exactly one detail.
