@@ -10,18 +10,14 @@ import subprocess
 import xml.etree.ElementTree as ElementTree
 from collections import namedtuple
 
+import cards
+
 # A fold may be this far out, in tenths of a millimetre, without hiding a letter.
 SLACK = 6
 
 Box = namedtuple("Box", "left top right bottom")
 Words = namedtuple("Words", "text box is_upright")
 Layer = namedtuple("Layer", "words windows")
-
-
-def run(*arguments):
-    return subprocess.run(
-        [os.environ["PROGRAM"], *arguments], check=True, capture_output=True, encoding="utf-8"
-    ).stdout
 
 
 def numbers(text):
@@ -158,9 +154,15 @@ def check_cuts(page, arms):
     assert len(windows) == 6 and count_pieces(gaps) == 7
 
 
+def name_on(flap):
+    texts = [words.text for words in sorted(flap.words, key=lambda words: words.box.top)]
+    assert texts[-1] == "gets the last word:", texts
+    return texts[-2]
+
+
 def check(*arguments):
-    """Returns what the story arm says by itself, and then the six tellings of the folded card."""
-    page = ElementTree.fromstring(run(*arguments))
+    """Returns what the story arm says by itself, and what the card says in each folding order."""
+    page = ElementTree.fromstring(cards.run(*arguments))
     ends = [end for line in page.findall("{*}path[@class='fold']") for end in points(line)]
     middle = Box(*min(ends), *max(ends))
     arms = [
@@ -171,23 +173,44 @@ def check(*arguments):
     layers = [fold(arm, middle) for arm in arms]
     [story] = [layer for layer in layers if not layer.windows]
     flaps = [layer for layer in layers if layer.windows]
-    readings = [read([story, *order]) for order in itertools.permutations(flaps)]
-    promised = [line.strip() for line in run(*arguments, "--show", "tellings").splitlines()[1::3]]
-    assert len(set(promised)) == 6
-    assert sorted(telling for telling, _ in readings) == sorted(promised), readings
-    for telling, agreed in readings:
+    told = {}
+    for order in itertools.permutations(flaps):
+        telling, agreed = read([story, *order])
         assert telling.endswith("gets the last word: " + agreed), telling
-    return [read([story])[0], *(telling for telling, _ in readings)]
+        told[", then ".join(map(name_on, order))] = telling
+    assert len(set(told.values())) == 6
+    assert told == cards.tellings(*arguments), told
+
+    # The sun is beside its lead-in, so its first line may be the higher of the two.
+    first, certain = read([story])[0].split(" And this much is certain:")
+    assert (first + certain).endswith(" " + agreed), (first, certain)
+    return (first + certain).removesuffix(" " + agreed), told
 
 
-for seed in range(25):
-    check("--seed", str(seed))
+def holiday(card, order):
+    """What README.md says that the memories read, with these sisters folded over the story."""
+    sentences = []
+    for (before, versions, after), pair in zip(card.memories, [(0, 1), (1, 2), (0, 2)]):
+        version = versions[0]
+        for name in order:
+            if name == card.names[pair[0]]:
+                version = versions[-2]
+            if name == card.names[pair[1]]:
+                version = versions[-1]
+        sentences.append(before + version + after)
+    return " ".join(sentences)
 
-check(
-    *("-s", "1", "Zoë & <Co>", "Ɛfua", "美咲"),
-    *("-m", "[Dad|Mum|Nana]’s hat blew off.", "-m", "We met a goat.", "-m", 'It said "baa"!'),
-    *("-a", "Yes!"),
-)
+
+for arguments in [*cards.INVENTED, cards.ODD_LETTERS, cards.FULLEST]:
+    check(*arguments)
+
+# The story arm has the story's versions, and each order has those of the sisters who lie higher.
+for card in cards.TYPED:
+    story, told = check(*card.arguments)
+    assert story == holiday(card, []), story
+    for order in itertools.permutations(card.names):
+        expected = f"{holiday(card, order)} {order[-1]} gets the last word: {card.agreed}"
+        assert told[", then ".join(order)] == expected, (told, expected)
 
 # In any place, a memory with no brackets and no known thing is on the card word for word.
 EVERYDAY = [
@@ -201,23 +224,9 @@ EVERYDAY = [
 ]
 for seed in range(len(EVERYDAY)):
     memories = (EVERYDAY * 2)[seed : seed + 3]
-    for reading in check("-s", str(seed), *(f"--memory={memory}" for memory in memories)):
+    story, told = check("-s", str(seed), *(f"--memory={memory}" for memory in memories))
+    for reading in [story, *told.values()]:
         assert re.match(" .*".join(map(re.escape, memories)) + " ", reading), reading
-
-# Five rows, which is as many as the card holds.
-check(
-    *("-s", "2", "Oluwafunmilayo Adébáyọ̀-Williams"),
-    "-m",
-    "Long before it was light, and with all of our bags, we took [the ferry|a fishing boat]"
-    " out to the far island.",
-    "-m",
-    "Halfway up the very steep hill [a goat|two goats|a donkey] ate most of the only map"
-    " that we had with us.",
-    "-m",
-    "So we sat down in a row on the harbour wall and sang [hymns|rude songs] until Papa came"
-    " to look for us.",
-    *("-a", "We all remember how very warm the water was on that last night."),
-)
 
 # Nearly the longest argument that a system will pass is refused, and promptly.
 for option in ("--", "-m", "-a"):
