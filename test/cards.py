@@ -70,3 +70,11 @@ def typed_card(seed):
 TYPED = [typed_card(seed) for seed in range(20)]
 
 ALL = [*INVENTED, ODD_LETTERS, FULLEST, *(card.arguments for card in TYPED)]
+
+
+def try_all(check):
+    for arguments in ALL:
+        try:
+            check(*arguments)
+        except AssertionError as failure:
+            raise AssertionError(f"on the card {arguments}: {failure}") from failure

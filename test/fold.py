@@ -7,21 +7,16 @@ import itertools
 import os
 import re
 import subprocess
-import xml.etree.ElementTree as ElementTree
 from collections import namedtuple
 
 import cards
+from picture import Box, Picture, fills, grown, numbers, overlap
 
 # A fold may be this far out, in tenths of a millimetre, without hiding a letter.
 SLACK = 6
 
-Box = namedtuple("Box", "left top right bottom")
 Words = namedtuple("Words", "text box is_upright")
 Layer = namedtuple("Layer", "words windows")
-
-
-def numbers(text):
-    return [float(number) for number in re.findall(r"-?[\d.]+", text)]
 
 
 def points(path):
@@ -32,10 +27,6 @@ def points(path):
 def mapped(box, move):
     (x1, y1), (x2, y2) = move(box.left, box.top), move(box.right, box.bottom)
     return Box(min(x1, x2), min(y1, y2), max(x1, x2), max(y1, y2))
-
-
-def overlap(a, b):
-    return a.left < b.right and b.left < a.right and a.top < b.bottom and b.top < a.bottom
 
 
 def window_holds(window, x, y):
@@ -63,33 +54,31 @@ def rect_box(rect):
     return Box(x, y, x + width, y + height)
 
 
-def text_box(text):
-    """Keeps to whole numbers, so that words in one row are exactly level after any fold."""
-    x, y, width, size = (float(text.get(name)) for name in ("x", "y", "textLength", "font-size"))
-    return Box(x, y - round(0.68 * size), x + width, y + round(0.2 * size))
-
-
 def printing(arm):
     a, b, c, d, e, f = numbers(arm.get("transform"))
     return lambda x, y: (a * x + c * y + e, b * x + d * y + f)
 
 
-def fold(arm, middle):
+def fold(sheet, group, middle):
     """Folds an arm behind the middle panel, and turns the card over like a page."""
-    on_page = printing(arm)
 
     def seen(x, y):
-        x, y = on_page(x, y)
         x = 2 * min(max(x, middle.left), middle.right) - x
         y = 2 * min(max(y, middle.top), middle.bottom) - y
         return middle.right - x, y - middle.top
 
     words = []
-    for text in arm.findall(".//{*}text"):
-        box = text_box(text)
+    for word in sheet.words(group):
+        box = word.box
+        assert fills(sheet.root.find("path[@class='outline']"), grown(box, SLACK)) == "all", word
         first, last = seen(box.left, box.top), seen(box.right, box.bottom)
-        words.append(Words(text.text, mapped(box, seen), first[0] < last[0] and first[1] < last[1]))
-    windows = [(mapped(rect_box(rect), seen), float(rect.get("rx"))) for rect in window_rects(arm)]
+        is_upright = all((end - start) * word.facing > 0 for start, end in zip(first, last))
+        words.append(Words(word.text, mapped(box, seen), is_upright))
+    [arm] = group
+    windows = [
+        (mapped(mapped(rect_box(rect), printing(arm)), seen), float(rect.get("rx")))
+        for rect in window_rects(arm)
+    ]
     return Layer(words, windows)
 
 
@@ -162,15 +151,14 @@ def name_on(flap):
 
 def check(*arguments):
     """Returns what the story arm says by itself, and what the card says in each folding order."""
-    page = ElementTree.fromstring(cards.run(*arguments))
+    sheet = Picture(cards.run(*arguments))
+    page = sheet.root
     ends = [end for line in page.findall("{*}path[@class='fold']") for end in points(line)]
     middle = Box(*min(ends), *max(ends))
-    arms = [
-        group.find("{*}g") for group in page.findall("{*}g") if group.get("id", "").startswith("arm-")
-    ]
-    check_cuts(page, arms)
+    arms = [group for group in page.findall("{*}g") if group.get("id", "").startswith("arm-")]
+    check_cuts(page, [arm for [arm] in arms])
 
-    layers = [fold(arm, middle) for arm in arms]
+    layers = [fold(sheet, arm, middle) for arm in arms]
     [story] = [layer for layer in layers if not layer.windows]
     flaps = [layer for layer in layers if layer.windows]
     told = {}
