@@ -1,13 +1,25 @@
 #!/usr/bin/env python3
 """Looks at the sheet that the built program prints, as it would come out of a colour printer."""
+import colorsys
+import itertools
+from collections import namedtuple
+
 import cards
-from picture import Box, Picture, contrast, grown, outline, outward
+from picture import Box, Picture, around, channels, contrast, corners, grown, outline, outward
 
 # WCAG asks for this much between small text and what's behind it.
 LEAST_CONTRAST = 4.5
 
 # A printer leaves this much blank, in tenths of a millimetre.
 MARGIN = 70
+
+# Grounds that are closer than this on the colour wheel, in degrees, look like shades of one colour.
+LEAST_HUE_GAP = 30
+
+# A stretch of a flap between its rows and its name, in the card's coordinates.
+BARE_CLOTH = Box(100, 370, 600, 440)
+
+Cloth = namedtuple("Cloth", "ground figures")
 
 
 def check_page(sheet):
@@ -45,22 +57,69 @@ def check_lines(sheet):
                 assert contrast(top.color, "#fff") >= LEAST_CONTRAST, line.attrib
 
 
-def check_patches(sheet, flap):
-    """A flap's words are each on one plain colour, and don't run off it onto the cloth."""
+def is_large(mark):
+    """Two patterns may have the same dots and stars between their figures."""
+    boxes = [box for box, _ in outline(mark.element)]
+    return any(max(box.right - box.left, box.bottom - box.top) > 80 for box in boxes)
+
+
+def cloth_of(sheet, flap):
+    """Returns the colour of a flap's ground, and the large shapes that show on it."""
+    [arm] = flap
+    *over, ground = sheet.marks(around(outward(arm, corners(BARE_CLOTH))))
+    figures = {mark.element.get("d") for mark in over if mark.part == "fill" and is_large(mark)}
+    assert figures, "the cloth has no pattern"
+    assert over[0].part == "stroke" and len(outline(over[0].element)) >= 10, "it isn't crackled"
+    return Cloth(ground.color, figures)
+
+
+def check_cloths(cloths):
+    for one, other in itertools.combinations(cloths, 2):
+        first, second = (colorsys.rgb_to_hsv(*channels(cloth.ground))[0] for cloth in (one, other))
+        gap = 360 * min((first - second) % 1, (second - first) % 1)
+        assert gap >= LEAST_HUE_GAP, f"two sisters wear {one.ground} and {other.ground}"
+        assert not one.figures & other.figures, "two sisters wear the same pattern"
+
+
+def check_patches(sheet, flap, cloth):
+    """A flap's words don't run off their patches. Her corrections and name are on her colour."""
+    grounds = []
     for word in sheet.words(flap):
         _, behind = sheet.look_at(word)
         assert len(behind) == 1, f"{word.text}: runs off its patch"
+        if word.element.get("font-weight") == "bold":
+            grounds += behind
+    assert grounds == [cloth.ground] * 3, grounds
+
+
+def check_key(sheet, cloths):
+    """The back shows each of the six orders once, as the sisters' colours numbered 1, 2, 3."""
+    digits = [word for word in sheet.words(sheet.root.find("g")) if word.text in ("1", "2", "3")]
+    digits.sort(key=lambda word: (word.box.top, word.box.left))
+    assert [word.text for word in digits] == ["1", "2", "3"] * 6
+    colors = [sheet.look_at(word)[1][0] for word in digits]
+    orders = zip(colors[::3], colors[1::3], colors[2::3])
+    assert sorted(orders) == sorted(itertools.permutations(cloth.ground for cloth in cloths)), colors
 
 
 def check(*arguments):
+    """Returns the sisters' cloths."""
     sheet = Picture(cards.run(*arguments))
     flaps = [arm for arm in sheet.root.findall("g[@id]") if arm.findall(".//g[@class='window']")]
     assert len(flaps) == 3
     check_page(sheet)
     check_words(sheet)
     check_lines(sheet)
-    for flap in flaps:
-        check_patches(sheet, flap)
+    cloths = [cloth_of(sheet, flap) for flap in flaps]
+    check_cloths(cloths)
+    for flap, cloth in zip(flaps, cloths):
+        check_patches(sheet, flap, cloth)
+    check_key(sheet, cloths)
+    return cloths
 
 
 cards.try_all(check)
+
+# A seed picks the same cloths whatever the words are.
+for card in cards.TYPED[:5]:
+    assert check(*card.arguments) == check(*card.arguments[:2]), card.arguments
