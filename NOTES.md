@@ -31,6 +31,7 @@
 - Long words are set smaller, down to 2.6 mm, or 2.2 mm in the round window. What still doesn't fit
   is refused, and never cut short: about 300 letters of memories, 60 of `--agreed` or 35 of a name.
   The sentences that the program adds count toward the 300.
+- Three names that would be under 2.6 mm on one line get a line each on the back of the card.
 - Rows break at spaces and run from left to right. Letters that Times lacks need a font on the
   machine that prints the card.
 - A seed picks the same cloths whatever the words are.

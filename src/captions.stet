@@ -10,14 +10,11 @@ import ./wax { Cloth }
 
 pub const title = "Who Gets the Last Word"
 
+const line_room = card.width() - 120
+
 // One line, centred in a panel that's the size of the card.
 fn line(text: Str, font: Font, y: Int) -> Html {
-  svg.words(
-    text,
-    font.shrunk_to_fit(text, card.width() - 120),
-    Point { x: card.middle().x, y },
-    ink,
-  )
+  svg.words(text, font.shrunk_to_fit(text, line_room), Point { x: card.middle().x, y }, ink)
 }
 
 fn plain(size: Int) -> Font { Font { face: :plain, size } }
@@ -39,14 +36,24 @@ fn order_to_try(order: Order, cloths: [Cloth; 3], corner: Point) -> Html {
   Html.join(parts)
 }
 
+// Names that would be too small to read on one line get a line each.
+fn names(told: Story) -> Html {
+  parts = ["{told.name(:eldest)},", "{told.name(:middle)}", "and {told.name(:youngest)}"]
+  together = parts.join(" ")
+  if bold(lettering.smallest_size).width(together) <= line_room {
+    return line(together, bold(46), 256)
+  }
+
+  Html.join(List<Html>.filled_by(3, index => line(parts[index], bold(32), 240 + 36 * index)))
+}
+
 // The middle panel, which faces outward once the card is folded.
 pub fn back(told: Story, cloths: [Cloth; 3]) -> Html {
-  names = "{told.name(:eldest)}, {told.name(:middle)} and {told.name(:youngest)}"
   var parts: List<Html> = [
     svg.rect(card, 0, cream),
     line(title, bold(68), 120),
     line("one holiday, as remembered by", plain(32), 200),
-    line(names, bold(46), 256),
+    names(told),
     line("Fold the story first, and then the sisters in any order.", plain(30), 356),
   ]
 

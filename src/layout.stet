@@ -39,7 +39,7 @@ pub fn Layout.new(take story: Story) -> Layout {
 fn fit_name(name: Str) -> Font {
   room = tag_area.width() - 2 * tag_padding
   font = Font { face: :bold_italic, size: 70 }.shrunk_to_fit(name, room)
-  if font.size < 26 { fail TooLong.name(name) }
+  if font.size < lettering.smallest_size { fail TooLong.name(name) }
   font
 }
 

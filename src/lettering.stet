@@ -32,6 +32,9 @@ fn Face.char_width(self, char: Char) -> Int {
   }
 }
 
+// Smaller type than this is hard to read.
+pub const smallest_size = 26
+
 // `size` is the height of the type, from which its other measures follow.
 pub data Font { face: Face, size: Int }
 

@@ -255,6 +255,15 @@ test "the sheet names the sisters, and the seed that makes it again" with scenar
   })
 }
 
+test "names that are too long for one line on the back get a line each" with scenarios {
+  names = ["Oluwafunmilayo Williams-Owusu", "Maria de los Angeles", "Alexandra Featherstonehaugh"]
+  with_tool(() => {
+    printed = run_command("-s 1 '{names[0]}' '{names[1]}' '{names[2]}'").stdout
+    expect printed.contains(">{names[0]},<") and printed.contains(">and {names[2]}<")
+    expect printed.count(">{names[1]}<") == 2
+  })
+}
+
 test "a seed that the program chose is reported, so that a preview can be printed" with scenarios {
   with_tool(() => {
     first = run_command("--show tellings")

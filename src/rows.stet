@@ -77,11 +77,11 @@ fn add_word(edit rows: List<List<Strip>>, word: Str, size: Int) {
   add_strip(edit rows, linking_strip(word, size))
 }
 
-// From the best looking to the most tightly packed. Smaller type than 2.6 mm is hard to read.
+// From the best looking to the most tightly packed.
 table Style  | largest: Int | smallest: Int {
   a_row_each | 44           | 33
   wrapped    | 40           | 30
-  run_on     | 32           | 26
+  run_on     | 32           | lettering.smallest_size
 }
 
 fn break_into_rows(story: Story, size: Int, style: Style) -> List<List<Strip>> {

@@ -40,6 +40,12 @@ FULLEST = (
     *("-a", "We all remember how very warm the water was on that last night."),
 )
 
+# Each name only just fits its flap, and the seed is the longest that there is.
+LONG_NAMES = (
+    *("-s", str(2**64 - 1), "Oluwafunmilayo Adébáyọ̀-Williams-Owusu"),
+    *("María de los Ángeles Fernández de la Vega", "Alexandra Wilhelmina Featherstonehaugh"),
+)
+
 # A card whose every word is known. Each memory is (before, versions, after).
 Typed = namedtuple("Typed", "arguments names memories agreed")
 
@@ -69,7 +75,7 @@ def typed_card(seed):
 
 TYPED = [typed_card(seed) for seed in range(20)]
 
-ALL = [*INVENTED, ODD_LETTERS, FULLEST, *(card.arguments for card in TYPED)]
+ALL = [*INVENTED, ODD_LETTERS, FULLEST, LONG_NAMES, *(card.arguments for card in TYPED)]
 
 
 def try_all(check):

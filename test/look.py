@@ -5,7 +5,8 @@ import itertools
 from collections import namedtuple
 
 import cards
-from picture import Box, Picture, around, channels, contrast, corners, grown, outline, outward
+from picture import Box, Picture, around, channels, contrast, corners, grown
+from picture import outline, outward, overlap, text_box
 
 # WCAG asks for this much between small text and what's behind it.
 LEAST_CONTRAST = 4.5
@@ -18,6 +19,8 @@ LEAST_HUE_GAP = 30
 
 # A stretch of a flap between its rows and its name, in the card's coordinates.
 BARE_CLOTH = Box(100, 370, 600, 440)
+
+SUN = Box(616, 382, 828, 594)
 
 Cloth = namedtuple("Cloth", "ground figures")
 
@@ -37,6 +40,14 @@ def check_words(sheet):
         assert all(contrast(color, other) >= LEAST_CONTRAST for other in behind), (word.text, seen)
         left, top, right, bottom = grown(word.box, MARGIN)
         assert min(left, top, sheet.page.right - right, sheet.page.bottom - bottom) >= 0, word
+
+
+def check_sizes(sheet):
+    """No type is smaller than 2.6 mm, or 2.2 mm under the round window."""
+    story = set(sheet.by_id["arm-left"].iter())
+    for word in sheet.words():
+        is_on_sun = word.element in story and overlap(text_box(word.element), SUN)
+        assert word.size >= (22 if is_on_sun else 26), word
 
 
 def check_lines(sheet):
@@ -109,6 +120,7 @@ def check(*arguments):
     assert len(flaps) == 3
     check_page(sheet)
     check_words(sheet)
+    check_sizes(sheet)
     check_lines(sheet)
     cloths = [cloth_of(sheet, flap) for flap in flaps]
     check_cloths(cloths)
