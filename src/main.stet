@@ -104,6 +104,10 @@ fn make(options: Options, seed: u64) -> Text {
   }
 
   card = lay_out(stock.complete(given, edit rng))
+  if not card.story.tells_six_holidays() {
+    fail Refusal { message: "two folding orders would tell the same holiday" }
+  }
+
   match options.show {
     :sheet => sheet.draw(card, cloths, seed)
     :folded => preview.draw(card, cloths)

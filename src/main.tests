@@ -49,6 +49,16 @@ test "a refusal says which words are at fault" with scenarios {
   })
 }
 
+test "memories that would run together into the same holiday twice are refused" with scenarios {
+  // Two orders would both read "We swam. We sang. We ate."
+  first = "We swam[.|. We sang.]"
+  with_tool(() => {
+    expect tell([first, "[We ate.|{each("We", "WE")} sang. We ate.]", "We [ran|hid]."])
+      == refusal("two folding orders would tell the same holiday")
+    expect tell([first, "[We ate.|We rang. We ate.]", "We [ran|hid]."]).exit_code == 0
+  })
+}
+
 test "a fourth sister or a fourth dispute is refused" with scenarios {
   with_tool(() => {
     expect run_command("{holiday} Esi").stderr.contains("only three sisters")

@@ -1,6 +1,6 @@
 // One holiday, and how each folding order tells it.
 import ./folding { Dispute, Order, Sister, Voice }
-import ./memory { Memory }
+import ./memory { Memory, reading_key }
 
 // `names` are in the order of Sister's cases, and `memories` in the order of Dispute's.
 pub data Story { names: [Text; 3], memories: [Memory; 3], agreed: Text }
@@ -23,12 +23,21 @@ fn Story.sentence(self, dispute: Dispute, order: Order) -> Text {
   @memory(dispute).sentence_with(@detail(dispute, order.voice_at(:detail(dispute))))
 }
 
+fn Story.holiday(self, order: Order) -> Text {
+  Dispute.all.map(dispute => @sentence(dispute, order)).join(" ")
+}
+
+// Memories that differ can still read the same end to end, if a sentence that closes one version
+// of a memory also opens a version of the next.
+pub fn Story.tells_six_holidays(self) -> Bool {
+  Set.of(folding.orders.map(order => reading_key(@holiday(order)))).size == 6
+}
+
 // This follows the top sister's name, and leads up to the thing that they all remember.
 pub const last_word = "gets the last word:"
 
 pub fn Story.telling(self, order: Order) -> Text {
-  sentences = Dispute.all.map(dispute => @sentence(dispute, order)).join(" ")
-  "{sentences} {@name(order.last)} {last_word} {@agreed}"
+  "{@holiday(order)} {@name(order.last)} {last_word} {@agreed}"
 }
 
 // The name on top doesn't count as a difference. One of the three memories has to differ.

@@ -161,12 +161,14 @@ def check(*arguments):
     layers = [fold(sheet, arm, middle) for arm in arms]
     [story] = [layer for layer in layers if not layer.windows]
     flaps = [layer for layer in layers if layer.windows]
-    told = {}
+    told, holidays = {}, set()
     for order in itertools.permutations(flaps):
         telling, agreed = read([story, *order])
-        assert telling.endswith("gets the last word: " + agreed), telling
+        ending = f" {name_on(order[-1])} gets the last word: {agreed}"
+        assert telling.endswith(ending), telling
+        holidays.add(telling.removesuffix(ending))
         told[", then ".join(map(name_on, order))] = telling
-    assert len(set(told.values())) == 6
+    assert len(holidays) == 6, holidays
     assert told == cards.tellings(*arguments), told
 
     # The sun is beside its lead-in, so its first line may be the higher of the two.
