@@ -30,10 +30,31 @@ pub data Layout { story: Story, rows: Rows, sun_lines: List<Line>, name_fonts: [
 pub type TooLong = memories | agreed | name(Text)
 
 pub fn Layout.new(take story: Story) -> Layout {
+  // Each name fits its tag, in type of 2.6 mm or more.
+  claim if succeeds {
+    every at in 0..3 {
+      result.name_fonts[at].size >= 26
+        and result.name_fonts[at].width(result.story.names[at]) + 2 * tag_padding
+          <= tag_area.width()
+    }
+  }
+
+  // The agreed sentence is in type of 2.2 mm or more, and stays 1 mm inside the round window.
+  claim if succeeds {
+    every line in result.sun_lines { line.font.size >= 22 and is_clear_of_the_cut(line) }
+  }
+
   arranged = rows.arrange(story) else fail TooLong.memories
   sun_lines = fit_in_sun(story.agreed) else fail TooLong.agreed
   name_fonts = [fit_name(story.names[0]), fit_name(story.names[1]), fit_name(story.names[2])]
   Layout { story, rows: arranged, sun_lines, name_fonts }
+}
+
+// Lengths are doubled here, so that halving a line's width or height rounds nothing off.
+spec fn is_clear_of_the_cut(line: Line) -> Bool {
+  across = line.font.width(line.text)
+  down = (2 * line.middle - sun.top - sun.bottom).abs() + line.font.height()
+  across * across + down * down <= (sun.width() - 20) * (sun.width() - 20)
 }
 
 fn fit_name(name: Str) -> Font {
@@ -44,6 +65,9 @@ fn fit_name(name: Str) -> Font {
 }
 
 fn is_inside_sun(line: Line) -> Bool {
+  require line.font.size > 0
+  claim if result { is_clear_of_the_cut(line) }
+
   across = line.font.width(line.text).ceil_div(2)
   down = (line.middle - sun.middle().y).abs() + line.font.height().ceil_div(2)
   radius = sun.width() / 2 - sun_padding
@@ -52,6 +76,10 @@ fn is_inside_sun(line: Line) -> Bool {
 
 // Tries ever narrower lines in ever smaller type, until all their corners are inside the circle.
 fn fit_in_sun(sentence: Str) -> List<Line>? {
+  claim if result is some(lines) {
+    every line in lines { line.font.size >= 22 and is_clear_of_the_cut(line) }
+  }
+
   for size in reverse 22..=38 {
     font = Font { face: :bold_italic, size }
 
@@ -85,6 +113,16 @@ spec fn are_apart(one: Rect, other: Rect) -> Bool {
 
 // Everything that's cut out of this sister's flap.
 pub fn Layout.windows(self, sister: Sister) -> List<Window> {
+  // She has the round window, a window over each patch that she leaves alone, and no others.
+  claim any window in result { window.box == sun }
+  claim every patch in @rows.patches {
+    if sister.has_window(spot_of(patch)) {
+      any window in result { window.box == patch.box.inset(window_inset) }
+    }
+  }
+
+  claim result.size == 1 + @rows.patches.count(patch => sister.has_window(spot_of(patch)))
+
   // A window that's clear of the edges and of every other window can't cut a piece loose.
   claim every window in result { window.box.is_within(cross.solid_area.inset(rim)) }
   claim every later in 0..result.size {

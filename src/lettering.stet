@@ -39,6 +39,8 @@ pub const smallest_size = 26
 pub data Font { face: Face, size: Int }
 
 pub fn Font.width(self, text: Str) -> Int {
+  claim if @size >= 0 { result >= 0 }
+
   // Once it's decomposed, an accented letter is its base letter and a mark with no width.
   thousandths = unicode.nfd(text).char_list().sum(char => @face.char_width(char))
   (thousandths * @size).ceil_div(1000)

@@ -40,6 +40,15 @@ pub fn Story.telling(self, order: Order) -> Text {
   "{@holiday(order)} {@name(order.last)} {last_word} {@agreed}"
 }
 
+// The story has its own version of each detail. Over it, the higher of the two sisters has hers.
+pub proof fn the_higher_sister_wins(story: Story, dispute: Dispute, order: Order) {
+  spec versions = story.memory(dispute).versions
+  spec is_elder_higher = order.last == dispute.elder or order.first == dispute.younger
+  claim story.detail(dispute, :story) == versions.original
+  claim story.detail(dispute, order.voice_at(:detail(dispute)))
+    == if is_elder_higher { versions.elder } else { versions.younger }
+}
+
 // The name on top doesn't count as a difference. One of the three memories has to differ.
 pub proof fn different_orders_tell_different_holidays(story: Story, one: Order, other: Order) {
   require one != other

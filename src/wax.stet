@@ -40,6 +40,13 @@ fn draw_from<T: Copy>(edit choices: List<T>, edit rng: Rng) -> T {
 
 // Returns a cloth for each sister. Their grounds differ in hue, and not just in shade.
 pub fn choose_three(edit rng: Rng) -> [Cloth; 3] {
+  claim every later in 0..3 {
+    every earlier in 0..later {
+      result[earlier].motif != result[later].motif
+        and result[earlier].palette.hue != result[later].palette.hue
+    }
+  }
+
   var figures = copy Motif.all[..], hues = copy Hue.all[..], cloths = List<Cloth>()
   for _ in 0..3 {
     hue = draw_from(edit hues, edit rng)
