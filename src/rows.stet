@@ -1,6 +1,8 @@
 // Arranges the three memories in rows. Every arm is drawn from the one arrangement, which is why a
 // window on one lies over the matching words on the others.
-import ./folding { Dispute }
+part rows_terms
+
+import ./folding { Dispute, Voice }
 import ./geometry { Rect }
 import ./lettering { Font }
 import ./story { Story }
@@ -37,10 +39,14 @@ pub fn detail_font(size: Int) -> Font { Font { face: :bold_italic, size } }
 data Strip { content: Content, width: Size }
 
 fn linking_strip(words: Str, size: Int) -> Strip {
+  claim every story: Story { has_room(story, size, result.content, result.width) }
+
   Strip { content: :linking(words), width: linking_font(size).width(words) + 2 * side_padding }
 }
 
 fn detail_strip(story: Story, dispute: Dispute, size: Int) -> Strip {
+  claim result.content == :detail(dispute) and has_room(story, size, result.content, result.width)
+
   versions = story.memory(dispute).versions
   font = detail_font(size)
   widest = max(
@@ -55,6 +61,14 @@ fn row_width(row: [Strip]) -> Int { row.sum(strip => strip.width + patch_gap) - 
 
 // Adds a strip to the last row, or starts a row if it doesn't fit there.
 fn add_strip(edit rows: List<List<Strip>>, take strip: Strip) {
+  claim spelled_rows(rows) == spelled_rows(old rows) + spelled((old strip).content)
+  claim every story: Story, size: Int {
+    if all_have_room(story, size, old rows)
+        and has_room(story, size, (old strip).content, (old strip).width) {
+      all_have_room(story, size, rows)
+    }
+  }
+
   edit row = rows[rows.size - 1]
   if row.is_empty() or row_width(row) + patch_gap + strip.width <= area.width() {
     row.push(strip)
@@ -65,16 +79,46 @@ fn add_strip(edit rows: List<List<Strip>>, take strip: Strip) {
 
 // Neighbouring words share a strip for as long as their row has room.
 fn add_word(edit rows: List<List<Strip>>, word: Str, size: Int) {
+  claim spelled_rows(rows) == spelled_rows(old rows) + [' '] + word.bytes
+  claim every story: Story {
+    if all_have_room(story, size, old rows) { all_have_room(story, size, rows) }
+  }
+
   edit row = rows[rows.size - 1]
   if row.last() is some(last) and last.content is :linking(words) {
     longer = linking_strip("{words} {word}", size)
     if row_width(row) - last.width + longer.width <= area.width() {
+      prove spelled(longer.content) == spelled(last.content) + [' '] + word.bytes
+      spec before = row
+      prove spelled_row(row) == spelled_row(row[..row.size - 1]) + spelled(last.content)
       row[row.size - 1] = longer
+      prove row[..row.size - 1] == before[..row.size - 1]
+      prove spelled_row(row)
+        == spelled_row(row[..row.size - 1]) + spelled(row[row.size - 1].content)
+      prove spelled_row(row) == spelled_row(before) + [' '] + word.bytes
+      prove rows[..rows.size - 1] == (old rows)[..rows.size - 1]
       return
     }
   }
 
   add_strip(edit rows, linking_strip(word, size))
+}
+
+fn add_words(edit rows: List<List<Strip>>, text: Str, size: Int) {
+  claim spelled_rows(rows) == spelled_rows(old rows) + spelled_words(text.words().remaining())
+  claim every story: Story {
+    if all_have_room(story, size, old rows) { all_have_room(story, size, rows) }
+  }
+
+  for word in text.words() {
+    invariant spelled_rows(rows) + spelled_words(_rest.remaining())
+      == spelled_rows(old rows) + spelled_words(text.words().remaining())
+    invariant every story: Story {
+      if all_have_room(story, size, old rows) { all_have_room(story, size, rows) }
+    }
+
+    add_word(edit rows, word, size)
+  }
 }
 
 // From the best looking to the most tightly packed.
@@ -85,13 +129,19 @@ table Style  | largest: Int | smallest: Int {
 }
 
 fn break_into_rows(story: Story, size: Int, style: Style) -> List<List<Strip>> {
+  claim spelled_rows(result) == spelled_memories(story, Dispute.all)
+  claim all_have_room(story, size, result)
+
   var rows = List<List<Strip>>()
-  for dispute in Dispute.all {
+  for at, dispute in Dispute.all {
+    invariant spelled_rows(rows) == spelled_memories(story, Dispute.all[..at])
+    invariant all_have_room(story, size, rows)
+
     if rows.is_empty() or style is not :run_on { rows.push([]) }
     memory = story.memory(dispute)
-    for word in memory.before.words() { add_word(edit rows, word, size) }
+    add_words(edit rows, memory.before, size)
     add_strip(edit rows, detail_strip(story, dispute, size))
-    for word in memory.after.words() { add_word(edit rows, word, size) }
+    add_words(edit rows, memory.after, size)
   }
 
   rows
@@ -99,6 +149,17 @@ fn break_into_rows(story: Story, size: Int, style: Style) -> List<List<Strip>> {
 
 // Centres the rows in the area. Returns none if they don't fit.
 fn place(rows: [List<Strip>], size: Size) -> Rows? {
+  claim if result is some(placed) { spelled_patches(placed.patches) == spelled_rows(rows) }
+  claim if result is some(placed) {
+    placed.size == size and every patch in placed.patches {
+      any row in rows {
+        any strip in row {
+          patch.content == strip.content and patch.box.width() == strip.width
+        }
+      }
+    }
+  }
+
   height = linking_font(size).height() + 2 * top_padding
   spare = area.height() - rows.size * height
   gap = min(spare / max(rows.size - 1, 1), widest_row_gap)
@@ -124,6 +185,18 @@ fn place(rows: [List<Strip>], size: Size) -> Rows? {
 
 // Returns none if the memories are too long for the card.
 pub fn arrange(story: Story) -> Rows? {
+  // No word or detail is lost, repeated or moved.
+  claim if result is some(placed) {
+    spelled_patches(placed.patches) == spelled_memories(story, Dispute.all)
+  }
+
+  // The type is 2.6 mm or more, and no words run off their patch.
+  claim if result is some(placed) {
+    placed.size >= 26 and every patch in placed.patches {
+      has_room(story, placed.size, patch.content, patch.box.width())
+    }
+  }
+
   for style in Style.all {
     for size in reverse style.smallest..=style.largest {
       rows = break_into_rows(story, size, style)
