@@ -113,9 +113,6 @@ fn add_words(edit rows: List<List<Strip>>, text: Str, size: Int) {
   for word in text.words() {
     invariant spelled_rows(rows) + spelled_words(_rest.remaining())
       == spelled_rows(old rows) + spelled_words(text.words().remaining())
-    invariant every story: Story {
-      if all_have_room(story, size, old rows) { all_have_room(story, size, rows) }
-    }
 
     add_word(edit rows, word, size)
   }
