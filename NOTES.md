@@ -29,7 +29,8 @@
 - Two names, or two sisters' versions, that differ only in case or invisible characters are refused.
 - Memories are refused if two orders would read the same, apart from the name on top. That can happen
   when a sentence closes one version of a memory and opens a version of the next.
-- Characters that can't be printed are refused, and so is `|` in `--agreed`.
+- Characters that can't be printed are refused, and so is `|` in `--agreed`. So is a word, a name or
+  a version with no width, such as an accent by itself.
 - Long words are set smaller, down to 2.6 mm, or 2.2 mm in the round window. What still doesn't fit
   is refused, and never cut short: about 300 letters of memories, 60 of `--agreed` or 35 of a name.
   The sentences that the program adds count toward the 300.

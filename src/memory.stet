@@ -37,6 +37,11 @@ pub fn reading_key(text: Str) -> Text {
 
 fn single_spaced(text: Str) -> Text { unicode.words(text).join(" ") }
 
+// An accent with no letter under it takes up no room, so it would be squeezed out of sight.
+fn is_invisible(text: Str) -> Bool {
+  reading_key(text).chars.all(char => char == ' ' or unicode.char_width(char) == 0)
+}
+
 // Emoji and several scripts need these two, though they have no shape of their own.
 fn is_joiner(char: Char) -> Bool { char is '\u{200c}' | '\u{200d}' }
 
@@ -46,7 +51,8 @@ pub fn parse_words(typed: Str) -> Text {
     fail Problem.unprintable
   }
 
-  if reading_key(text).is_empty() { fail Problem.blank }
+  if is_invisible(text) { fail Problem.blank }
+  if text.words().any(word => is_invisible(word)) { fail Problem.unprintable }
   text
 }
 
@@ -82,7 +88,7 @@ pub fn parse(typed: Str) -> Memory {
   (head, some(rest)) = text.cut('[') else fail Problem.bad_brackets
   (inside, some(tail)) = rest.cut(']') else fail Problem.bad_brackets
   choices = inside.split('|').map(choice => choice.trim())
-  if choices.any(choice => reading_key(choice).is_empty()) { fail Problem.blank_version }
+  if choices.any(choice => is_invisible(choice)) { fail Problem.blank_version }
   match choices {
     [original, younger] => assemble(head, [original, original, younger], tail)
     [original, elder, younger] => assemble(head, [original, elder, younger], tail)

@@ -41,6 +41,19 @@ test "what wouldn't read as two different sentences is refused" {
   expect parse_sentence(each("the ferry", "...")) fails :not_a_sentence
 }
 
+test "what would be drawn with no width is refused" {
+  nothing = each("\u{301}", "\u{200d}", "\u{200c}\u{300}")
+  expect parse_words(nothing) fails :blank
+  expect parse("We met [a|{nothing}] there.") fails :blank_version
+  expect parse("We met [a|b] {nothing} there.") fails :unprintable
+  expect parse_sentence("We {nothing} swam.") fails :unprintable
+}
+
+test "accents, joiners and emoji are kept where they belong to something" {
+  words = each("Adébáyọ̀", "नमस्ते", "I ❤\u{fe0f} it", "👩\u{200d}👧", "می\u{200c}رویم")
+  expect parse_words(words) == words
+}
+
 table Token | text: Str {
   word      | "goat"
   other     | "ɛß"
