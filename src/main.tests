@@ -1,5 +1,5 @@
 // These tests run the real main on a simulated machine.
-import server/scenarios { CommandResult, read_file, run_command }
+import server/scenarios { CommandResult, read_file, run_command, write_file }
 
 fn with_tool(scene: fn()) { scenarios.run(main, autostart: false, scene) }
 
@@ -39,6 +39,8 @@ test "six orders tell six holidays" with scenarios {
 test "a refusal says which words are at fault" with scenarios {
   with_tool(() => {
     expect run_command(holiday.replace("Efua", "ama")) == refusal("two sisters are both called ama")
+    expect run_command(holiday.replace("Abena", "A\u{200d}ma"))
+      == refusal("two sisters are both called A\u{200d}ma")
     expect run_command(holiday.replace("Efua", "' '")) == refusal("name 2 is blank")
     expect run_command(holiday.replace("Nana", "mum"))
       == refusal("memory 3 gives both sisters the same version")
@@ -63,6 +65,7 @@ test "a fourth sister or a fourth dispute is refused" with scenarios {
   with_tool(() => {
     expect run_command("{holiday} Esi").stderr.contains("only three sisters")
     expect run_command("{holiday} -m 'We [ran|hid].'").stderr.contains("three disputed memories")
+    expect run_command("{holiday} {each("Esi", "-m 'We [ran|hid].'")}").exit_code == 2
   })
 }
 
@@ -231,6 +234,17 @@ test "the sheet is printed, or saved" with scenarios {
     expect run_command("--seed 1 -o card.svg") == CommandResult {}
     expect read_file("card.svg") == printed
     expect run_command("-o nowhere/card.svg").exit_code == 1
+  })
+}
+
+test "a saved card replaces a file, and a refused one leaves it alone" with scenarios {
+  older = "An older and much longer file.\n".repeat(100)
+  with_tool(() => {
+    write_file("card.txt", older)
+    expect run_command("Ama ama -o card.txt").exit_code == 2
+    expect read_file("card.txt") == older
+    expect run_command("{holiday} --show tellings -o card.txt") == CommandResult {}
+    expect read_file("card.txt") == run_command("{holiday} --show tellings").stdout
   })
 }
 

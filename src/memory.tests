@@ -41,6 +41,13 @@ test "what wouldn't read as two different sentences is refused" {
   expect parse_sentence(each("the ferry", "...")) fails :not_a_sentence
 }
 
+test "the story's version and each sister's all have to end the sentence" {
+  expect parse(
+    each("We [ran|hid.|sat.]", "We [ran.|hid|sat.]", "We [ran.|hid.|sat]")
+  ) fails :not_a_sentence
+  expect sentences("We [ran.|hid!|sat?]") == ["We ran.", "We hid!", "We sat?"]
+}
+
 test "what would be drawn with no width is refused" {
   nothing = each("\u{301}", "\u{200d}", "\u{200c}\u{300}")
   expect parse_words(nothing) fails :blank

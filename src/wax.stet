@@ -171,6 +171,12 @@ test "no two sisters share a motif or a hue" (seed: u64) {
   expect Set.of(cloths.map(cloth => cloth.palette.hue)).size == 3
 }
 
+test "a seed that's printed on a card still picks the same cloths" {
+  var rng = random.new(5)
+  expect choose_three(edit rng).map(cloth => "{cloth.palette.name} {cloth.motif.name}")
+    == ["sorrel fans", "mango cowries", "lagoon leaves"]
+}
+
 test "a cloth is drawn in its own colours, and its seed moves the cracks" {
   cloth = Cloth { motif: each(Motif.all), palette: each(Palette.all), seed: 1 }
   area = Rect { left: 0, top: 0, right: 200, bottom: 100 }

@@ -135,3 +135,6 @@ cards.try_all(check)
 # A seed picks the same cloths whatever the words are.
 for card in cards.TYPED[:5]:
     assert check(*card.arguments) == check(*card.arguments[:2]), card.arguments
+
+# The sheet says that its seed will bring back the same patterns, so each sister has to keep hers.
+assert [cloth.ground for cloth in check("-s", "5")] == ["#c2126e", "#ff9a14", "#047e7c"]
