@@ -24,7 +24,8 @@
   and the third by the first and third.
 - Each flap repeats the linking words between the details.
 - The names and memories that the user gives come first, and invented ones fill the places after.
-- A sentence has to end with . ! ? or …, perhaps before a closing quote. It's given a capital.
+- A sentence has to end with . ! ? or …, perhaps before a closing quote. It's given a capital,
+  unless it opens with punctuation such as a quote.
 - Punctuation that touches a memory's brackets goes on the patch with the detail.
 - Two names, or two sisters' versions, that differ only in case or invisible characters are refused.
 - Memories are refused if two orders would read the same, apart from the name on top. That can happen
@@ -35,6 +36,7 @@
   is refused, and never cut short: about 300 letters of memories, 60 of `--agreed` or 35 of a name.
   The sentences that the program adds count toward the 300.
 - Three names that would be under 2.6 mm on one line get a line each on the back of the card.
+  The preview's captions, which aren't part of the card, just shrink.
 - Rows break at spaces and run from left to right. Letters that Times lacks need a font on the
   machine that prints the card.
 - A seed picks the same cloths whatever the words are.

@@ -46,28 +46,56 @@ lay it face down. Fold in the story, and then the sisters in any order. The card
 
 ## What's proved
 
-These are about the card's plan. That the SVG follows the plan is only tested.
+These are about the card's plan, from the point where the memories have been read. Reading what you
+type, and drawing the plan as SVG, are only tested.
 
+- The story has its own version of each detail, and the folded card has that of the higher of the
+  two sisters who dispute it.
 - Any two folding orders differ in at least one of the three memories. This rests on the two
   sisters' versions being different, which is checked on every run.
 - Each pair of sisters patches exactly one detail in common. The agreed sentence is the only part of
   the story that shows through all three flaps.
 - Folding brings every point of every arm to its place on the card, upright and not mirrored, for
   paper with no thickness.
-- No two of the memories' patches touch, and they run in reading order. That they stay in their part
-  of the card is checked on every run.
+- The patches hold every word of the three memories, and each detail, once and in order. No two
+  patches touch, and they run in reading order.
+- Each flap has the round window, a window over each patch that she leaves alone, and no others.
 - No window touches another on its flap, or that flap's patches or name. Each stays 2 mm inside a
   fixed rectangle. That the outline goes around this rectangle is only tested.
+- Each patch is wide enough for anyone's version, and each name fits the room for its tag, in type
+  of 2.6 mm or more. The agreed sentence's lines stay 1 mm inside the round window, in type of
+  2.2 mm or more. All this goes by how the program measures Times, which isn't proved. That those
+  lines spell the whole sentence is only tested.
+- No two sisters get the same motif, or a palette from the same one of red, gold and cool. That they
+  really look different is only tested.
+
+These say nothing of a card that's refused. That ordinary words are accepted is only tested.
+
+## What's checked on every run
+
+- The six holidays differ when they're read end to end, leaving out the name on top.
+- Every version of a memory ends as a sentence.
+- The patches stay in their part of the card.
 
 ## What's only tested
 
-- test/fold.py cuts out and folds the program's real SVG, for 34 cards in all six orders. The cross
-  stays in one piece, the words are upright and show whole even if a fold is 0.6 mm out, and they
-  read as `--show tellings` says.
-- No word of a memory is lost or moved, and each fits its patch, going by the widths of Times.
+The scripts in test/ run the built program on 48 cards: invented ones, ones from known words, and
+the fullest. They see its SVG through test/picture.py, a small model of what's painted over what,
+which takes each line of words as a box. No test uses a browser or a real font.
+
+- test/fold.py cuts out each sheet and folds it in all six orders. The cross stays in one piece, the
+  words are upright and show whole even if a fold is 0.6 mm out, and each order reads as
+  `--show tellings` says. On 20 of the cards, the story arm and every order are also compared with
+  what was typed.
+- test/look.py looks at each sheet. No word is covered, cut, too small or off its patch, and each
+  has a contrast of at least 4.5 to 1 with its ground. The lines to cut and fold along can be seen.
+  The three flaps are crackled, differ in pattern and hue, and have their corrections on their own
+  colour. The key on the back shows each of the six orders once.
+- test/preview.py reads each card of `--show folded`. It shows its caption's telling, upright and in
+  the sheet's colours.
 - Unless the sisters correct a known thing in it, a memory without brackets appears word for word,
   on the story arm and in all six tellings.
-- No two sisters share a motif or a hue.
+- A seed picks the same cloths whatever the words are.
 - Invented memories begin and end as sentences. Their grammar was checked by reading them.
 
 No card has been folded on real paper yet.
