@@ -41,8 +41,9 @@ Give up to three names, up to three memories and one `--agreed` sentence. It inv
 - `--show folded` draws the card in all six orders, and `--show tellings` prints their words.
 - The same `--seed` and words make the same card. If you give no seed, it tells you the one it chose.
 
-Print the sheet landscape, on one side of A4 or Letter. Cut out the cross and its six windows, and
-lay it face down. Fold in the story, and then the sisters in any order. The card is 88 × 64 mm.
+Print the sheet landscape, on one side of A4 or Letter, without adding margins. Cut out the cross
+and its six windows, and lay it face down. Fold in the story, and then the sisters in any order. The
+card is 88 × 64 mm.
 
 ## What's proved
 
@@ -81,7 +82,7 @@ These say nothing of a card that's refused. That ordinary words are accepted is 
 
 The scripts in test/ run the built program on 48 cards: invented ones, ones from known words, and
 the fullest. They see its SVG through test/picture.py, a small model of what's painted over what,
-which takes each line of words as a box. No test uses a browser or a real font.
+which takes each line of words as a box. Only test/paper.py uses a browser.
 
 - test/fold.py cuts out each sheet and folds it in all six orders. The cross stays in one piece, the
   words are upright and show whole even if a fold is 0.6 mm out, and each order reads as
@@ -93,6 +94,8 @@ which takes each line of words as a box. No test uses a browser or a real font.
   colour. The key on the back shows each of the six orders once.
 - test/preview.py reads each card of `--show folded`. It shows its caption's telling, upright and in
   the sheet's colours.
+- test/paper.py prints three sheets to PDF from Chromium, on A4 and on Letter. Each comes out on one
+  page, whole and at its true size. It's skipped where there's no Chromium.
 - Unless the sisters correct a known thing in it, a memory without brackets appears word for word,
   on the story arm and in all six tellings.
 - A seed picks the same cloths whatever the words are.

@@ -7,6 +7,10 @@ import ./layout { Layout }
 import ./svg
 import ./wax { Cloth }
 
+// The sheet has its own margins. With a browser's as well, it would shrink or run onto a second
+// page.
+const page_setup: Html = "<style>@page \{ size: landscape; margin: 0 }</style>"
+
 // One arm, where it's printed on the page.
 pub fn printed_arm(card: Layout, cloths: [Cloth; 3], arm: Arm) -> Html {
   cross.Placement { origin, scale } = arm.placement()
@@ -41,6 +45,7 @@ pub fn draw(card: Layout, cloths: [Cloth; 3], seed: u64) -> Text {
 
   outline = svg.through(Arm.all.flat_map(arm => arm.outline()))
   body: Html = """
+    {page_setup}
     {svg.rect(cross.page, 0, "#fff")}
     {panels}
     {Arm.all.map(arm => printed_arm(card, cloths, arm))}

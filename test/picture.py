@@ -25,7 +25,7 @@ KNOWN = INHERITED | {
 }
 SHAPES = {"rect", "circle", "path"}
 GROUPS = {"svg", "g", "use"}
-NOT_DRAWN = {"defs", "clipPath", "title"}
+NOT_DRAWN = {"defs", "clipPath", "style", "title"}
 
 
 def numbers(text):
@@ -197,6 +197,8 @@ class Picture:
             element.tag = element.tag.removeprefix("{http://www.w3.org/2000/svg}")
             assert element.tag in SHAPES | GROUPS | NOT_DRAWN | {"text"}, element.tag
             assert KNOWN.issuperset(element.attrib), set(element.attrib) - KNOWN
+            if element.tag == "style":
+                assert re.fullmatch(r"@page \{[^{}]*\}", element.text), "only @page is known"
             if name := element.get("id"):
                 assert name not in self.by_id, f"two things are called {name}"
                 self.by_id[name] = element
