@@ -30,6 +30,13 @@ test "spaces are tidied, and a sentence begins with a capital" {
   expect parse_sentence("we all said “again!”") == "We all said “again!”"
 }
 
+test "a space just inside the brackets still parts two words" {
+  expect sentences("We met a goat[.| and a cow.]")[2] == "We met a goat and a cow."
+  expect sentences("We met [a few |two ]goats.")[2] == "We met two goats."
+  expect sentences(`Dad said "no."[ We ran.| "Yes," we said.]`)[2]
+    == `Dad said "no." "Yes," we said.`
+}
+
 test "what wouldn't read as two different sentences is refused" {
   expect parse(each("", " ", "\u{200d}")) fails :blank
   expect parse("We met [a\u{7}|b].") fails :unprintable
