@@ -85,3 +85,45 @@ test "any text is either read or refused" (head: List<Token>, tail: List<Token>)
   expect told[1] != told[2]
   expect told.all(sentence => sentence == single_spaced(sentence))
 }
+
+table Word | text: Str {
+  plain    | "goat"
+  number   | "12"
+  accented | "élise’s"
+  comma    | "swam,"
+  sentence | "Yes!"
+  quoted   | `"no"`
+  aside    | "(twice)"
+  sign     | "&"
+  emoji    | "🐐"
+}
+
+type Words = List<Word> where it.size <= 2
+
+// Where the space between a detail and the word next to it is typed.
+type Gap = outside | inside | both
+
+fn Gap.outer(self) -> Str {
+  if self is :inside { "" } else { " " }
+}
+
+fn Gap.inner(self) -> Str {
+  if self is :outside { "" } else { " " }
+}
+
+fn phrase(first: Str, rest: Words) -> Text { ([first] + rest.map(word => word.text)).join(" ") }
+
+test "the words stay apart, whichever side of a bracket their space is on" (
+  start: Words,
+  details: [Word; 2],
+  end: Word,
+  left: Gap,
+  right: Gap,
+) {
+  head = phrase("We", start)
+  tail = "{end.text} again."
+  versions = [details[0].text, "all {details[1].text}"]
+  inside = versions.map(version => "{left.inner()}{version}{right.inner()}").join("|")
+  told = sentences("{head}{left.outer()}[{inside}]{right.outer()}{tail}")
+  expect told[1..] == versions.map(version => "{head} {version} {tail}")
+}
