@@ -26,7 +26,9 @@
 - The names and memories that the user gives come first, and invented ones fill the places after.
 - A sentence has to end with . ! ? or …, perhaps before a closing quote. It's given a capital,
   unless it opens with punctuation such as a quote.
-- Punctuation that touches a memory's brackets goes on the patch with the detail.
+- Whatever touches a memory's brackets, be it punctuation or a word, goes on the patch with the
+  detail. A space just inside a bracket or beside a `|` is kept if it parts two words, as in
+  `a goat[.| and a cow.]`. It's refused where it might only be padding, as in `un[happy | kind]`.
 - Two names, or two sisters' versions, that differ only in case or invisible characters are refused.
 - Memories are refused if two orders would read the same, apart from the name on top. That can happen
   when a sentence closes one version of a memory and opens a version of the next.

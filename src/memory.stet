@@ -8,6 +8,7 @@ pub table Problem | message: Str {
   bad_brackets    | "needs one pair of brackets, as in: We met [a goat|two goats]."
   version_count   | "needs two or three versions in its brackets, with | between them"
   blank_version   | "has a blank version in its brackets"
+  unclear_spaces  | "has a word that touches its brackets, so it can't have spaces all around a |"
   no_disagreement | "gives both sisters the same version"
 }
 
@@ -87,22 +88,57 @@ pub fn parse(typed: Str) -> Memory {
   if text.count("[") != 1 or text.count("]") != 1 { fail Problem.bad_brackets }
   (head, some(rest)) = text.cut('[') else fail Problem.bad_brackets
   (inside, some(tail)) = rest.cut(']') else fail Problem.bad_brackets
-  choices = inside.split('|').map(choice => choice.trim())
+  choices = inside.split('|').list()
   if choices.any(choice => is_invisible(choice)) { fail Problem.blank_version }
+
+  // In "un[happy | kind]" the spaces only set off the bar, but in "a goat[. | and a cow.]" one of
+  // them parts two words.
+  is_padded = inside.contains(" | ") and inside == inside.trim()
   match choices {
-    [original, younger] => assemble(head, [original, original, younger], tail)
-    [original, elder, younger] => assemble(head, [original, elder, younger], tail)
+    [original, younger] => assemble(head, [original, original, younger], tail, is_padded)
+    [original, elder, younger] => assemble(head, [original, elder, younger], tail, is_padded)
     else => fail Problem.version_count
   }
 }
 
-// Whatever touches the detail, such as a comma, becomes part of each version, so that it isn't left
-// on a patch by itself.
-fn assemble(head: Str, choices: [Str; 3], tail: Str) -> Memory {
+// Punctuation that takes no space after it, none before it, and none on either side.
+const opening_marks = "(“‘«$£€"
+const closing_marks = ")”’».,;:!?…%"
+const joining_marks = "-–—/"
+
+fn is_straight_quote(char: Char) -> Bool { char is '"' | '\'' }
+
+fn begins_with_mark(text: Str, marks: Str) -> Bool {
+  text.chars.first() is some(first) and marks.chars.has(first)
+}
+
+// A space between a version and what touches its brackets is kept, unless it's next to punctuation
+// that takes none.
+fn space_before(prefix: Str, choice: Str) -> Str {
+  if not choice.starts_with(" ") or begins_with_mark(choice.trim(), closing_marks) { return "" }
+  is_opening = prefix.chars.all(char => opening_marks.chars.has(char) or is_straight_quote(char))
+  is_joining = joining_marks.chars.any(mark => prefix.ends_with("{mark}"))
+  if is_opening or is_joining { "" } else { " " }
+}
+
+fn space_after(choice: Str, suffix: Str) -> Str {
+  if not choice.ends_with(" ") or suffix.is_empty() { return "" }
+
+  // A straight quote opens a quotation if it's double and has letters after it. 's doesn't.
+  if suffix.starts_with(`"`) and suffix.chars.any(char => unicode.is_letter(char)) { return " " }
+  if begins_with_mark(suffix, "{closing_marks}{joining_marks}\"'") { "" } else { " " }
+}
+
+// Whatever touches the brackets, such as a comma, becomes part of each version, so that it isn't
+// left on a patch by itself.
+fn assemble(head: Str, choices: [Str; 3], tail: Str, is_padded: Bool) -> Memory {
   (before, prefix) = unicode.split_suffix_where(head, char => char != ' ')
   (suffix, after) = unicode.split_prefix_where(tail, char => char != ' ')
   versions = choices.map(choice => {
-    version = "{prefix}{choice}{suffix}"
+    left = space_before(prefix, choice)
+    right = space_after(choice, suffix)
+    if is_padded and (left != "" or right != "") { fail Problem.unclear_spaces }
+    version = "{prefix}{left}{choice.trim()}{right}{suffix}"
     if before.is_empty() { capitalized(version) } else { version }
   })
 

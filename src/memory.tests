@@ -37,6 +37,21 @@ test "a space just inside the brackets still parts two words" {
     == `Dad said "no." "Yes," we said.`
 }
 
+test "a space isn't kept next to punctuation that takes none" {
+  expect sentences(`We lost ("[ Dad | Mum ]'s") hat.`)[2] == `We lost ("Mum's") hat.`
+  expect sentences(`We said "[no | yes]", twice.`)[2] == `We said "yes", twice.`
+  expect sentences("It was sea-[green | blue]—nearly.")[2] == "It was sea-blue—nearly."
+  expect sentences("It cost £[5 | 10].")[2] == "It cost £10."
+  expect sentences("We swam[. | , and sank.]")[2] == "We swam, and sank."
+}
+
+test "part of a word can be disputed, unless it's unclear whether a space is meant" {
+  expect sentences("We were un[happy|kind].")[2] == "We were unkind."
+  expect parse(
+    each("We were un[happy | kind].", "We met a goat[. | and a cow.]", "We met [one | two]goats.")
+  ) fails :unclear_spaces
+}
+
 test "what wouldn't read as two different sentences is refused" {
   expect parse(each("", " ", "\u{200d}")) fails :blank
   expect parse("We met [a\u{7}|b].") fails :unprintable
