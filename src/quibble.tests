@@ -37,3 +37,15 @@ test "brackets are obeyed, and half-written ones are refused" {
   expect as_the_younger_tells(each("We fed|met a goat.", "We [fed a goat.")) fails :bad_brackets
   expect as_the_younger_tells("the ferry") fails :not_a_sentence
 }
+
+test "one thing doesn't become several where the sentence speaks of one" {
+  typed = each(
+    "We ate half a crab.",
+    "Here comes a goat!",
+    "We found a dog by itself.",
+    "Sadly the beach at Busua wasn't open.",
+    "We heard that a goat on the hill eats hats.",
+  )
+
+  expect as_the_younger_tells(typed) == "{typed} We sulked."
+}
