@@ -49,3 +49,83 @@ test "one thing doesn't become several where the sentence speaks of one" {
 
   expect as_the_younger_tells(typed) == "{typed} We sulked."
 }
+
+fn versions_told(typed: Str) -> List<Text> {
+  var rng = random.new(0)
+  remembered = disputed(typed, 0, edit rng)
+  memory.Versions { original, elder, younger } = remembered.versions
+  [original, elder, younger].map(version => remembered.sentence_with(version))
+}
+
+// Each version of a known thing is a or an something, or else it's listed here.
+const plurals: List<Text> = ["two goats", "three dogs", "six crabs", "the tickets", "the rocks"]
+
+const singulars: List<Text> = [
+  "the ferry", "the mail boat", "the bus", "Uncle’s taxi", "the train", "the wrong train",
+  "the car", "the van", "the goat", "the donkey", "the map", "the menu", "the tent",
+  "the boathouse", "the wrong tent", "the beach", "the pier",
+]
+
+test "the tests know the number of every version" {
+  version = each(swaps.flat_map(swap => swap.split('|').list()))
+  is_one = version.starts_with("a ") or version.starts_with("an ") or singulars.has(version)
+  expect is_one != plurals.has(version)
+}
+
+// These are proper sentences only if there's one thing in place of the _.
+fn sentences_about_one() -> List<Text> {
+  var sentences: List<Text> = [
+    "We ate half _.",
+    "What _!",
+    "We never saw such _.",
+    "We passed many _.",
+    "We saw quite _.",
+    "Here comes _!",
+    "On the hill stands _.",
+    "There seems to be _.",
+    "There wasn't _ in sight.",
+    "Isn’t that _?",
+    "We saw _ in town, a big one.",
+  ]
+
+  for place in ["on the hill", "at Busua", "by the old palms"] {
+    for verb in ["is", "was", "isn't", "wasn’t", "hasn't", "doesn't", "goes", "always smells"] {
+      for opening in ["Sadly", "We heard that", "We swam, but"] {
+        sentences.push("{opening} _ {place} {verb}.")
+      }
+
+      sentences.push("We saw _ {place} that {verb}.")
+    }
+
+    for pronoun in ["itself", "himself", "herself", "its own", "his own", "her own"] {
+      sentences.push("We found _ {place} by {pronoun}.")
+    }
+  }
+
+  sentences
+}
+
+test "no telling has several things where the grammar needs one" {
+  known = each(swaps).cut('|').0
+  for sentence in sentences_about_one() {
+    for told in versions_told(sentence.replace("_", known)) {
+      expect not plurals.any(plural => told.contains(plural))
+    }
+  }
+}
+
+test "every known thing is corrected in an ordinary memory" {
+  versions = each(swaps).split('|').list()
+  sentence = each(
+    "We saw _.",
+    "One day James and the girls found _!",
+    "We ate chips by _.",
+    "Papa showed us _ at the docks.",
+    "We passed _ on the way to Las Palmas with our cousins.",
+    "We saw _ across the grass in front of us.",
+    "Then _ on the hill vanished.",
+  )
+
+  expect versions_told(sentence.replace("_", versions[0]))
+    == versions.map(version => sentence.replace("_", version))
+}
