@@ -1,10 +1,9 @@
 # Notes
 
 ## Open questions
-- **Should a known thing be left alone in a quotation, or where it's the subject of a clause?** The
-  owner asked for these corrections to stay unchanged, so they do. But they can misquote someone, as
-  when `Dad asked, "Did you bring the map?"` gets "the menu". They can also break the grammar that
-  the program answers for, as in "We heard that two goats on the hill eats hats."
+- **Should a known thing be left alone in a quotation?** It's corrected there too, since the owner
+  asked for these corrections to stay. But that can misquote someone, as when
+  `Dad asked, "Did you bring the map?"` gets "the menu".
 
 ## Rules that must always hold
 1. The six folding orders tell six different holidays, and each pair of sisters disagrees about
@@ -22,6 +21,9 @@
 ## Other rules
 - The first memory is disputed by the first and second sisters, the second by the second and third,
   and the third by the first and third.
+- A known thing is corrected only at the end of a memory or before a word such as "to" or "on", and
+  not in a memory with a word such as "was" or "it". Nor is it made plural if another word may agree
+  with it, as in "half a crab" or "a goat on the hill eats". That's judged by spelling alone.
 - Each flap repeats the linking words between the details.
 - The names and memories that the user gives come first, and invented ones fill the places after.
 - A sentence has to end with . ! ? or …, perhaps before a closing quote. It's given a capital,

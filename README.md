@@ -98,6 +98,8 @@ which takes each line of words as a box. Only test/paper.py uses a browser.
   page, whole and at its true size. It's skipped where there's no Chromium.
 - Unless the sisters correct a known thing in it, a memory without brackets appears word for word,
   on the story arm and in all six tellings.
+- A correction doesn't make one thing several in 125 sample sentences that need just one. The
+  program doesn't parse English, so read `--show tellings` before you print.
 - A seed picks the same cloths whatever the words are.
 - Invented memories begin and end as sentences. Their grammar was checked by reading them.
 

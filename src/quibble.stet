@@ -32,22 +32,58 @@ const afterthoughts: [Text; 3] = [
 
 const prepositions: List<Text> = ["across", "at", "by", "for", "from", "in", "on", "to", "with"]
 
-// With one of these in the sentence, "a goat" can't safely become "two goats".
+const determiners: List<Text> = ["a", "an", "the", "my", "our", "their", "some", "two", "three"]
+
+// With one of these in the sentence, nothing is corrected.
 const singular_words: List<Text> = ["is", "was", "has", "it", "its", "s", "he", "she", "him", "her"]
 
-// Only a whole object is swapped, and so not "a goat" in "a goat herder", or the subject of a verb.
-fn with_swap(words: Str, swap: Str) -> Text? {
-  (known, _) = swap.cut('|')
-  (before, some(after)) = words.cut_text(" {known}") else return none
-  ends_there = after.is_empty() or prepositions.any(word => after.starts_with(" {word} "))
-  if ends_there { "{before} [{swap}]{after}" } else { none }
+// These stop "a goat" from becoming "two goats": anywhere in the sentence, just before the thing,
+// and after it. An apostrophe ends a word here, so "wasn't" is "wasn".
+const singular_verbs: List<Text> = ["isn", "wasn", "hasn", "does", "doesn"]
+const singular_lead_ins: List<Text> = ["half", "many", "quite", "rather", "such", "what"]
+const singular_pronouns: List<Text> = ["itself", "himself", "herself", "his", "hers", "one"]
+
+fn words_of(text: Str) -> List<Str> {
+  unicode.split_where(text, char => not unicode.is_letter(char)).filter(word => word != "")
 }
 
-fn depends_on_number(words: Str) -> Bool {
-  lowered = unicode.lower(words)
-  unicode
-    .split_where(lowered, char => not unicode.is_letter(char))
-    .any(word => singular_words.has(word))
+fn is_among(word: Str, list: [Text]) -> Bool { list.has(unicode.lower(word)) }
+
+// The verbs that agree with one thing are those that end in s, such as "eats". A word that only
+// looks like one costs no more than a correction.
+fn may_be_singular_verb(words: [Str], at: Int) -> Bool {
+  word = words[at]
+  is_noun = word != unicode.lower(word)
+    or (at > 0 and (is_among(words[at - 1], determiners) or is_among(words[at - 1], prepositions)))
+  word.ends_with("s") and not word.ends_with("ss") and word != "us" and word != "as" and not is_noun
+}
+
+// Says whether the grammar may need just one thing between these words.
+fn needs_one(before: [Str], after: [Str]) -> Bool {
+  if (before + after).any(word => is_among(word, singular_verbs)) { return true }
+  if before.last() is some(last) and is_among(last, singular_lead_ins) { return true }
+  for at, word in after {
+    if is_among(word, singular_pronouns) or may_be_singular_verb(after, at) { return true }
+  }
+
+  // Its verb may also come first, as in "Here comes a goat" or "There seems to be a goat".
+  has_there = before.any(word => is_among(word, ["there"]))
+  for at in 0..before.size {
+    if (has_there or at == before.size - 1) and may_be_singular_verb(before, at) { return true }
+  }
+
+  false
+}
+
+// Only a whole thing is swapped, and so not "a goat" in "a goat herder".
+fn with_swap(words: Str, swap: Str) -> Text? {
+  (known, some(corrections)) = swap.cut('|') else panic("a swap has corrections")
+  (before, some(after)) = words.cut_text(" {known}") else return none
+  ends_there = after.is_empty() or prepositions.any(word => after.starts_with(" {word} "))
+  if not ends_there { return none }
+  has_plural = corrections.split('|').any(correction => correction.ends_with("s"))
+  if has_plural and needs_one(words_of(before), words_of(after)) { return none }
+  "{before} [{swap}]{after}"
 }
 
 // Reads the memory at this position in the story. If it doesn't say what's disputed, the sisters
@@ -58,7 +94,7 @@ pub fn disputed(typed: Str, position: Int, edit rng: Rng) -> Memory {
   if typed.has('[') or typed.has(']') or typed.has('|') { return memory.parse(typed) }
   sentence = memory.parse_sentence(typed)
   (words, ending) = memory.split_ending(sentence)
-  if not depends_on_number(words) {
+  if not words_of(words).any(word => is_among(word, singular_words)) {
     for swap in swaps {
       if with_swap(words, swap) is some(marked) { return memory.parse("{marked}{ending}") }
     }
