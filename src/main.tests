@@ -220,6 +220,19 @@ test "the added sentences take room on the card" with scenarios {
   })
 }
 
+fn too_wide(number: Int) -> CommandResult {
+  refusal(
+    "memory {number} has a version or a word that's too long for one row, which holds about 60 letters"
+  )
+}
+
+test "a version that's wider than the card is named as the fault" with scenarios {
+  man = "a very old man who was selling coconuts from the back of a rusty old bicycle"
+  with_tool(() => {
+    expect tell(["We [ran|hid].", "We saw [{man}|nobody].", "We [ate|sang]."]) == too_wide(2)
+  })
+}
+
 test "a memory without its stop is refused" with scenarios {
   with_tool(() => {
     expect run_command("--seed 1 --show tellings -m 'It rained all week'")
