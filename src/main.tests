@@ -233,6 +233,43 @@ test "a version that's wider than the card is named as the fault" with scenarios
   })
 }
 
+type Syllables = Int where 1 <= it <= 30
+
+// Which part of a memory has to go on one row.
+type Unbroken = story | elder | younger | word_before | word_after
+
+fn Unbroken.memory(self, syllables: Syllables) -> Text {
+  phrase = "sea ".repeat(syllables).trim()
+  word = "sand".repeat(syllables)
+  match self {
+    :story => "We [{phrase}|a|b]."
+    :elder => "We [a|{phrase}|b]."
+    :younger => "We [a|b|{phrase}]."
+    :word_before => "We {word} [a|b]."
+    :word_after => "We [a|b] {word}."
+  }
+}
+
+test "a refusal for length gives a limit that I've really reached" (
+  parts: [(Unbroken, Syllables); 3],
+) with scenarios {
+  memories = parts.map(((part, syllables)) => part.memory(syllables))
+  with_tool(() => {
+    told = tell([memories[0], memories[1], memories[2]])
+    if told.exit_code == 0 { return }
+    for at, (_, syllables) in parts {
+      if told == too_wide(at + 1) {
+        expect 4 * syllables >= 60
+        return
+      }
+    }
+
+    // Long pieces leave the ends of rows empty, so the card can be full well before 300.
+    expect told == refusal("the memories are too long for the card, which holds about 300 letters")
+    expect memories.sum(text => text.size) >= 200
+  })
+}
+
 test "a memory without its stop is refused" with scenarios {
   with_tool(() => {
     expect run_command("--seed 1 --show tellings -m 'It rained all week'")
