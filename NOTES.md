@@ -38,7 +38,8 @@
   a version with no width, such as an accent by itself.
 - Long words are set smaller, down to 2.6 mm, or 2.2 mm in the round window. What still doesn't fit
   is refused, and never cut short: about 300 letters of memories, 60 of `--agreed` or 35 of a name.
-  The sentences that the program adds count toward the 300.
+  The sentences that the program adds or invents count toward the 300. A version or a word is never
+  broken across rows, so it can have about 60.
 - Three names that would be under 2.6 mm on one line get a line each on the back of the card.
   The preview's captions, which aren't part of the card, just shrink.
 - Rows break at spaces and run from left to right. Letters that Times lacks need a font on the

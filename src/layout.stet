@@ -2,7 +2,7 @@
 // which leads to the round window with the thing that they all remember.
 import unicode/wrapping
 import ./cross
-import ./folding { Sister, Spot }
+import ./folding { Dispute, Sister, Spot }
 import ./geometry { Rect }
 import ./lettering { Font }
 import ./rows { Patch, Rows }
@@ -27,7 +27,7 @@ pub data Line { text: Text, font: Font, middle: Int }
 
 pub data Layout { story: Story, rows: Rows, sun_lines: List<Line>, name_fonts: [Font; 3] }
 
-pub type TooLong = memories | agreed | name(Text)
+pub type TooLong = memories | row(Dispute) | agreed | name(Text)
 
 pub fn Layout.new(take story: Story) -> Layout {
   // Each name fits its tag, in type of 2.6 mm or more.
@@ -42,6 +42,10 @@ pub fn Layout.new(take story: Story) -> Layout {
   // The agreed sentence is in type of 2.2 mm or more, and stays 1 mm inside the round window.
   claim if succeeds {
     every line in result.sun_lines { line.font.size >= 22 and is_clear_of_the_cut(line) }
+  }
+
+  for dispute in Dispute.all {
+    if rows.is_too_wide(story, dispute) { fail TooLong.row(dispute) }
   }
 
   arranged = rows.arrange(story) else fail TooLong.memories

@@ -84,6 +84,9 @@ fn lay_out(take story: Story) -> Layout {
   Layout(story) catch too_long {
     message = match too_long {
       :memories => "the memories are too long for the card, which holds about 300 letters"
+      :row(dispute) =>
+        "memory {Int(dispute) + 1} has a version or a word that's too long for one row, "
+          + "which holds about 60 letters"
       :agreed => "--agreed is too long for its small window, which holds about 60 letters"
       :name(name) => "the name {name} is too long for its flap, which holds about 35 letters"
     }

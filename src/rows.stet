@@ -180,6 +180,15 @@ fn place(rows: [List<Strip>], size: Size) -> Rows? {
   Rows { size, patches }
 }
 
+// Neither a detail nor a word is ever broken, so each has to fit on a row in the smallest type.
+pub fn is_too_wide(story: Story, dispute: Dispute) -> Bool {
+  size = lettering.smallest_size
+  memory = story.memory(dispute)
+  detail_strip(story, dispute, size).width > area.width()
+    or "{memory.before} {memory.after}".words()
+      .any(word => linking_strip(word, size).width > area.width())
+}
+
 // Returns none if the memories are too long for the card.
 pub fn arrange(story: Story) -> Rows? {
   // No word or detail is lost, repeated or moved.
