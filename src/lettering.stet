@@ -72,3 +72,9 @@ test "a font shrinks only as far as it has to" {
   expect font.shrunk_to_fit("no", 100) == font
   expect font.shrunk_to_fit("no", 25).size == 25
 }
+
+test "an emoji is one picture wide, however many characters spell it" {
+  font = Font { face: each(Face.all), size: 1000 }
+  emoji = each("👍🏾", "❤\u{fe0f}", "👨\u{200d}👩\u{200d}👧\u{200d}👦", "🇬🇭", "3\u{fe0f}\u{20e3}")
+  expect font.width("a{emoji}b") == font.width("a🐐b")
+}
