@@ -20,6 +20,9 @@ const bold_italic_widths: [Int; 95] = [
   278, 778, 556, 500, 500, 500, 389, 389, 278, 556, 444, 667, 500, 444, 389, 348, 220, 348, 570,
 ]
 
+// What's allowed for each column that a character would take in a terminal.
+const column_width = 550
+
 // Beyond Latin letters this is an estimate, and the SVG squeezes or stretches the words to match.
 fn Face.char_width(self, char: Char) -> Int {
   match char {
@@ -28,8 +31,14 @@ fn Face.char_width(self, char: Char) -> Int {
     '‘' | '’' => 333
     '—' | '…' => 1000
     _ if unicode.is_upper(char) => 750
-    else => 550 * unicode.char_width(char)
+    else => column_width * unicode.char_width(char)
   }
+}
+
+// A letter with its accents, or an emoji, which is one picture however many characters spell it.
+fn Face.grapheme_width(self, grapheme: Str) -> Int {
+  if unicode.display_width(grapheme) == 2 { return 2 * column_width }
+  grapheme.char_list().sum(char => @char_width(char))
 }
 
 // Smaller type than this is hard to read.
@@ -42,7 +51,8 @@ pub fn Font.width(self, text: Str) -> Int {
   claim if @size >= 0 { result >= 0 }
 
   // Once it's decomposed, an accented letter is its base letter and a mark with no width.
-  thousandths = unicode.nfd(text).char_list().sum(char => @face.char_width(char))
+  thousandths =
+    unicode.graphemes(unicode.nfd(text)).list().sum(grapheme => @face.grapheme_width(grapheme))
   (thousandths * @size).ceil_div(1000)
 }
 
