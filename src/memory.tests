@@ -71,7 +71,7 @@ test "the story's version and each sister's all have to end the sentence" {
 }
 
 test "what would be drawn with no width is refused" {
-  nothing = each("\u{301}", "\u{200d}", "\u{200c}\u{300}")
+  nothing = each("\u{301}", "\u{345}", "\u{200d}", "\u{200c}\u{300}")
   expect parse_words(nothing) fails :blank
   expect parse("We met [a|{nothing}] there.") fails :blank_version
   expect parse("We met [a|b] {nothing} there.") fails :unprintable
