@@ -1,3 +1,5 @@
+import ./lettering { Font }
+
 // The sentence as the story, the elder sister and the younger sister tell it.
 fn sentences(typed: Str) -> List<Text> {
   memory = parse(typed)
@@ -76,6 +78,18 @@ test "what would be drawn with no width is refused" {
   expect parse("We met [a|{nothing}] there.") fails :blank_version
   expect parse("We met [a|b] {nothing} there.") fails :unprintable
   expect parse_sentence("We {nothing} swam.") fails :unprintable
+}
+
+test "every character that's accepted as a word is drawn with some width" {
+  font = Font { face: :plain, size: lettering.smallest_size }
+  var unseen = List<Text>()
+  for code in 0..=0x10ffff {
+    char = Char.of(u32(code)) else continue
+    word = parse_words("{char}") catch _ { continue }
+    if font.width(word) == 0 { unseen.push(code.hex(4)) }
+  }
+
+  expect unseen == []
 }
 
 test "accents, joiners and emoji are kept where they belong to something" {
