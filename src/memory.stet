@@ -40,7 +40,9 @@ fn single_spaced(text: Str) -> Text { unicode.words(text).join(" ") }
 
 // An accent with no letter under it takes up no room, so it would be squeezed out of sight.
 fn is_invisible(text: Str) -> Bool {
-  reading_key(text).chars.all(char => char == ' ' or unicode.char_width(char) == 0)
+  text.chars.all(
+    char => char == ' ' or unicode.is_default_ignorable(char) or unicode.char_width(char) == 0
+  )
 }
 
 // Emoji and several scripts need these two, though they have no shape of their own.
