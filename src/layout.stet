@@ -117,11 +117,12 @@ spec fn are_apart(one: Rect, other: Rect) -> Bool {
 
 // Everything that's cut out of this sister's flap.
 pub fn Layout.windows(self, sister: Sister) -> List<Window> {
-  // She has the round window, a window over each patch that she leaves alone, and no others.
-  claim any window in result { window.box == sun }
+  // She has the round window, a window over each patch that she leaves alone, and no others. Such a
+  // window is only 0.4 mm inside its patch, where the words are 1.6 mm from each end.
+  claim any window in result { window.box == sun and 2 * window.radius == sun.width() }
   claim every patch in @rows.patches {
     if sister.has_window(spot_of(patch)) {
-      any window in result { window.box == patch.box.inset(window_inset) }
+      any window in result { window.box == patch.box.inset(4) }
     }
   }
 
