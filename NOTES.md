@@ -4,6 +4,14 @@
 - **Should a known thing be left alone in a quotation?** It's corrected there too, since the owner
   asked for these corrections to stay. But that can misquote someone, as when
   `Dad asked, "Did you bring the map?"` gets "the menu".
+- **Is the card for English only?** Other languages are accepted, but rows run from left to right,
+  so a Hebrew or Arabic memory has its patches in the wrong order, with no warning. And endings such
+  as `。`, `.“` and `! »` are refused. Right-to-left memories could be refused, or laid out properly.
+- **Should the first capital be cleverer?** The owner asked for it to stay as it was, so `"we swam!"`
+  gets none, and "iPhones broke." becomes "IPhones broke." It could skip opening quotes, and leave
+  alone a word that has a capital already.
+- **Should the preview's captions wrap?** They aren't part of the card, so they just shrink, to
+  1.5 mm with three of the longest names.
 
 ## Rules that must always hold
 1. The six folding orders tell six different holidays, and each pair of sisters disagrees about
@@ -39,10 +47,10 @@
 - Long words are set smaller, down to 2.6 mm, or 2.2 mm in the round window. What still doesn't fit
   is refused, and never cut short: about 300 letters of memories, 60 of `--agreed` or 35 of a name.
   The sentences that the program adds or invents count toward the 300. A version or a word is never
-  broken across rows, so it can have about 60.
+  broken across rows, so it can have about 60, and several long ones fill the card sooner.
 - Three names that would be under 2.6 mm on one line get a line each on the back of the card.
-  The preview's captions, which aren't part of the card, just shrink.
 - Rows break at spaces and run from left to right. Letters that Times lacks need a font on the
-  machine that prints the card.
+  machine that prints the card, and are stretched or squeezed to an estimated width.
+- The sheet asks a browser to print it landscape, with no margins but its own.
 - A seed picks the same cloths whatever the words are.
 - It exits with 2 if it refuses the command line, and with 1 if it can't write. `-o` replaces a file.

@@ -66,7 +66,7 @@ type, and drawing the plan as SVG, are only tested.
 - Each patch is wide enough for anyone's version, and each name fits the room for its tag, in type
   of 2.6 mm or more. The agreed sentence's lines stay 1 mm inside the round window, in type of
   2.2 mm or more. All this goes by how the program measures Times, which isn't proved. That those
-  lines spell the whole sentence is only tested.
+  lines spell the whole sentence, and that a patch is tall enough for its words, are only tested.
 - No two sisters get the same motif, or a palette from the same one of red, gold and cool. That they
   really look different is only tested.
 
@@ -82,7 +82,8 @@ These say nothing of a card that's refused. That ordinary words are accepted is 
 
 The scripts in test/ run the built program on 48 cards: invented ones, ones from known words, and
 the fullest. They see its SVG through test/picture.py, a small model of what's painted over what,
-which takes each line of words as a box. Only test/paper.py uses a browser.
+which takes each line of words as a box. Only test/paper.py uses a browser, and no test checks the
+words against a real font.
 
 - test/fold.py cuts out each sheet and folds it in all six orders. The cross stays in one piece, the
   words are upright and show whole even if a fold is 0.6 mm out, and each order reads as
