@@ -111,8 +111,10 @@ fn tellings(elder: [Str; 3], younger: [Str; 3]) -> CommandResult {
   CommandResult { stdout }
 }
 
+fn one_argument(text: Str) -> Text { "'" + text.replace("'", `'"'"'`) + "'" }
+
 fn tell(memories: [Str; 3], seed: u32 = 1) -> CommandResult {
-  options = memories.map(text => "-m '{text}'").join(" ")
+  options = memories.map(text => "-m {one_argument(text)}").join(" ")
   run_command("-s {seed} --show tellings Ama Efua Abena {options} -a 'The water was warm.'")
 }
 
@@ -156,6 +158,31 @@ test "no sentence follows a memory with brackets or a corrected thing" with scen
         "We met a small donkey.",
         "{drive} We still argue about it.",
       ],
+    )
+  })
+}
+
+test "nobody is misquoted" with scenarios {
+  map = `Dad asked, "Did you bring the map?"`
+  beach = "Mum shouted, 'Get off the beach!'"
+  song = "We sang “Jolene” on the bus."
+  with_tool(() => {
+    expect tell([map, beach, song]) == tellings(
+      ["{map} We cheered.", "{beach} It was wonderful.", "{song} We still laugh about it."],
+      ["{map} We sulked.", "{beach} It was dreadful.", "{song} We still argue about it."],
+    )
+  })
+}
+
+test "an apostrophe isn't a quotation mark, and brackets work in a quotation" with scenarios {
+  miss = "We didn't miss"
+  shoes = "We found the twins' shoes on"
+  asked = `Dad asked, "Did you bring`
+  with_tool(() => {
+    told = tell(["{miss} the ferry.", "{shoes} the beach.", "{asked} [the map|the menu]?\""])
+    expect told == tellings(
+      ["{miss} a fishing boat.", "{shoes} the pier.", "{asked} the map?\""],
+      ["{miss} the mail boat.", "{shoes} the rocks.", "{asked} the menu?\""],
     )
   })
 }
