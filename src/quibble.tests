@@ -129,3 +129,41 @@ test "every known thing is corrected in an ordinary memory" {
   expect versions_told(sentence.replace("_", versions[0]))
     == versions.map(version => sentence.replace("_", version))
 }
+
+const typed_quotes: List<Text> = [`"`, "“", "”", "„", "‘", "«", "»", "'"]
+
+test "a memory with a quotation mark anywhere is told word for word" {
+  known = each(swaps).cut('|').0
+
+  // The _ is the known thing, and the * is the mark.
+  for sentence in [
+    "*We saw _.",
+    "Dad said *we saw _!",
+    "Dad said:*we saw _!",
+    "Dad said (*we saw _!)",
+    "We sang *Jolene by _.",
+    "We didn't see _ at *Busua.",
+    "We saw _ at Busua,* said Dad.",
+    "We saw _ at 🐐* beach.",
+  ] {
+    for mark in typed_quotes {
+      typed = sentence.replace("_", known).replace("*", mark)
+      expect versions_told(typed).all(told => told.starts_with("{typed} "))
+    }
+  }
+}
+
+test "a closing quote counts by itself, and only a straight one can be an apostrophe" {
+  typed = each(
+    "We saw a goat.{each(`"`, "”", "»", "'")}",
+    "We saw a goat at Busua{each(typed_quotes.filter(mark => mark != "'"))} beach.",
+  )
+
+  expect as_the_younger_tells(typed) == "{typed} We sulked."
+}
+
+test "an apostrophe doesn't stop a correction" {
+  owner = each("the twins'", "the twins’", "O'Neil", "’Enry", "the 1990'", "José'", "Adébáyọ̀'")
+  expect as_the_younger_tells("We took the ferry with {owner} bags.")
+    == "We took the mail boat with {owner} bags."
+}

@@ -202,7 +202,8 @@ for card in cards.TYPED:
         expected = f"{holiday(card, order)} {order[-1]} gets the last word: {card.agreed}"
         assert told[", then ".join(order)] == expected, (told, expected)
 
-# In any place, a memory with no brackets and no known thing is on the card word for word.
+# In any place, a memory with no brackets is on the card word for word, if it has no known thing or
+# has a quotation mark.
 EVERYDAY = [
     "It rained all week.",
     "On Sunday we ate kelewele at midnight.",
@@ -211,6 +212,9 @@ EVERYDAY = [
     "A goat ate my sandal. Papa chased it.",
     "The drive took all day…",
     "We stayed at a B&B (it was <awful>!)",
+    'Dad asked, "Did you bring the map?"',
+    "Mum shouted, 'Get off the beach!'",
+    "We sang “Jolene” on the bus.",
 ]
 for seed in range(len(EVERYDAY)):
     memories = (EVERYDAY * 2)[seed : seed + 3]
