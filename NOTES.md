@@ -1,9 +1,6 @@
 # Notes
 
 ## Open questions
-- **Should a known thing be left alone in a quotation?** It's corrected there too, since the owner
-  asked for these corrections to stay. But that can misquote someone, as when
-  `Dad asked, "Did you bring the map?"` gets "the menu".
 - **Is the card for English only?** Other languages are accepted, but rows run from left to right,
   so a Hebrew or Arabic memory has its patches in the wrong order, with no warning. And endings such
   as `。`, `.“` and `! »` are refused. Right-to-left memories could be refused, or laid out properly.
@@ -24,7 +21,7 @@
    answer for the grammar of what I type, and the program answers for what it adds.
 6. Each sister has a pattern and colours of her own.
 7. Unless the sisters correct a known thing in it, a memory without brackets appears word for word,
-   on the story arm and in all six tellings.
+   on the story arm and in all six tellings. They correct none in a memory with a quotation mark.
 
 ## Other rules
 - The first memory is disputed by the first and second sisters, the second by the second and third,

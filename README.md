@@ -37,7 +37,9 @@ Give up to three names, up to three memories and one `--agreed` sentence. It inv
   So the story reads "It rained all week. We smiled.", and the tellings have "We cheered." or "We
   sulked." Your words only get their spaces tidied and a first capital. The added sentence takes room
   on the card, and what doesn't fit is refused.
-- Only brackets let you choose what's disputed.
+- A quotation mark anywhere in a memory stops the corrections, so that nobody is misquoted. That's
+  any of `" “ ” „ ‘ « »`, or a `'` with no letter or digit just before it.
+- Only brackets let you choose what's disputed, and they work inside a quotation too.
 - `--show folded` draws the card in all six orders, and `--show tellings` prints their words.
 - The same `--seed` and words make the same card. If you give no seed, it tells you the one it chose.
 
@@ -98,7 +100,7 @@ words against a real font.
 - test/paper.py prints three sheets to PDF from Chromium, on A4 and on Letter. Each comes out on one
   page, whole and at its true size. It's skipped where there's no Chromium.
 - Unless the sisters correct a known thing in it, a memory without brackets appears word for word,
-  on the story arm and in all six tellings.
+  on the story arm and in all six tellings. One with a quotation mark always does.
 - A correction doesn't make one thing several in 125 sample sentences that need just one. The
   program doesn't parse English, so read `--show tellings` before you print.
 - A seed picks the same cloths whatever the words are.

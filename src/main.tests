@@ -238,6 +238,17 @@ test "a seed that's printed on a card still invents the same things around my me
   })
 }
 
+test "a card that misquoted us is made again from its seed with the same sisters" with scenarios {
+  with_tool(() => {
+    printed = run_command(`-s 5 -m 'Dad said, "Bring the map!"' --show tellings`).stdout
+    expect printed.lines()[..2] == [
+      "Ngozi, then Nia, then Awa",
+      `  Dad said, "Bring the map!" We sulked. We taught a parrot to tell lies. `
+        + "We stayed up until the cocks crowed. Awa gets the last word: We had salt in our hair.",
+    ]
+  })
+}
+
 test "the added sentences take room on the card" with scenarios {
   long = "We " + "sang and ".repeat(10) + "sang"
   with_tool(() => {

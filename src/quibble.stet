@@ -86,6 +86,32 @@ fn with_swap(words: Str, swap: Str) -> Text? {
   "{before} [{swap}]{after}"
 }
 
+// Puts brackets around the first known thing that can be corrected without breaking the grammar.
+fn with_any_swap(words: Str) -> Text? {
+  if words_of(words).any(word => is_among(word, singular_words)) { return none }
+  for swap in swaps {
+    if with_swap(words, swap) is some(marked) { return marked }
+  }
+
+  none
+}
+
+// ’ is left out, since it's also the apostrophe.
+const quotation_marks = "\"“”„‘«»"
+
+// A straight ' is an apostrophe if it follows a letter or a digit, which may have accents on it.
+fn has_quotation_mark(text: Str) -> Bool {
+  var is_after_word = false
+  for char in text.chars {
+    if quotation_marks.chars.has(char) or (char == '\'' and not is_after_word) { return true }
+    if unicode.category(char) is not :nonspacing_mark | :spacing_mark {
+      is_after_word = unicode.is_letter(char) or unicode.is_digit(char)
+    }
+  }
+
+  false
+}
+
 // Reads the memory at this position in the story. If it doesn't say what's disputed, the sisters
 // correct a thing that they know, or else leave it whole and dispute a sentence that follows it.
 pub fn disputed(typed: Str, position: Int, edit rng: Rng) -> Memory {
@@ -94,14 +120,13 @@ pub fn disputed(typed: Str, position: Int, edit rng: Rng) -> Memory {
   if typed.has('[') or typed.has(']') or typed.has('|') { return memory.parse(typed) }
   sentence = memory.parse_sentence(typed)
   (words, ending) = memory.split_ending(sentence)
-  if not words_of(words).any(word => is_among(word, singular_words)) {
-    for swap in swaps {
-      if with_swap(words, swap) is some(marked) { return memory.parse("{marked}{ending}") }
-    }
+  if with_any_swap(words) is some(marked) {
+    if not has_quotation_mark(sentence) { return memory.parse("{marked}{ending}") }
+  } else {
+    // Cards are made again from their seeds. Unless this draw is made for just these memories, a
+    // seed that's already printed on one would invent other names and memories.
+    _ = rng.below(2)
   }
 
-  // Cards are made again from their seeds. Without this draw, a seed that's already printed on one
-  // would invent other names and memories.
-  _ = rng.below(2)
   memory.parse("{sentence} {afterthoughts[position]}")
 }
