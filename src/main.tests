@@ -315,6 +315,38 @@ test "a memory without its stop is refused" with scenarios {
   })
 }
 
+fn right_to_left(which: Str) -> CommandResult {
+  refusal("{which} has right-to-left letters, which would read backward on the card")
+}
+
+test "a right-to-left sentence is refused, and nothing is saved" with scenarios {
+  with_tool(() => {
+    options = "--seed 1 {each("", "--show tellings", "--show folded")} {each("", "-o card.svg")}"
+    expect run_command("{options} -m 'We met a goat.' -m 'נסענו [במעבורת|בסירה] לאי.'")
+      == right_to_left("memory 2")
+    expect run_command("{options} --agreed 'هل كان الماء دافئا؟'") == right_to_left("--agreed")
+    expect read_file("card.svg") is none
+  })
+}
+
+test "names may be in any script, and sentences in any that runs left to right" with scenarios {
+  with_tool(() => {
+    told = run_command(
+      "--seed 1 --show tellings שרה Efua ليلى -m 'Είδαμε [μια κατσίκα|δύο κατσίκες].' "
+        + "-m 'On a pris [le bac|un radeau].' -m 'We saw [a turtle|a shark].' "
+        + "--agreed 'The water was warm.'"
+    )
+
+    expected = tellings(
+      ["Είδαμε μια κατσίκα.", "On a pris le bac.", "We saw a turtle."],
+      ["Είδαμε δύο κατσίκες.", "On a pris un radeau.", "We saw a shark."],
+    )
+
+    stdout = expected.stdout.replace("Ama", "שרה").replace("Abena", "ليلى")
+    expect told == CommandResult { stdout }
+  })
+}
+
 test "the sheet is printed, or saved" with scenarios {
   with_tool(() => {
     printed = run_command("--seed 1").stdout
