@@ -329,6 +329,31 @@ test "a right-to-left sentence is refused, and nothing is saved" with scenarios 
   })
 }
 
+test "one right-to-left letter is the first complaint, wherever it is" with scenarios {
+  sentence = each(
+    "We saw _.",
+    "We took the ferry to _.",
+    "_ [ran|hid].",
+    "We [_|ran|hid].",
+    "We [ran|_|hid].",
+    "We [ran|hid]_.",
+    "We [ran|hid] to _.",
+    "We saw _",
+    "We [saw _.",
+    "We saw|met _.",
+    "We [saw] _.",
+    "We [saw|] _.",
+    "We saw _\u{200f}.",
+  )
+
+  typed = one_argument(sentence.replace("_", each("א", "ب")))
+  with_tool(() => {
+    expect run_command("-m {typed}") == right_to_left("memory 1")
+    expect run_command("-m 'We swam.' -m 'We ate.' -m {typed}") == right_to_left("memory 3")
+    expect run_command("--agreed {typed}") == right_to_left("--agreed")
+  })
+}
+
 test "names may be in any script, and sentences in any that runs left to right" with scenarios {
   with_tool(() => {
     told = run_command(
