@@ -1,9 +1,6 @@
 # Notes
 
 ## Open questions
-- **Is the card for English only?** Other languages are accepted, but rows run from left to right,
-  so a Hebrew or Arabic memory has its patches in the wrong order, with no warning. And endings such
-  as `。`, `.“` and `! »` are refused. Right-to-left memories could be refused, or laid out properly.
 - **Should the first capital be cleverer?** The owner asked for it to stay as it was, so `"we swam!"`
   gets none, and "iPhones broke." becomes "IPhones broke." It could skip opening quotes, and leave
   alone a word that has a capital already.
@@ -22,6 +19,7 @@
 6. Each sister has a pattern and colours of her own.
 7. Unless the sisters correct a known thing in it, a memory without brackets appears word for word,
    on the story arm and in all six tellings. They correct none in a memory with a quotation mark.
+8. No sentence that's accepted has a right-to-left letter.
 
 ## Other rules
 - The first memory is disputed by the first and second sisters, the second by the second and third,
@@ -31,8 +29,9 @@
   with it, as in "half a crab" or "a goat on the hill eats". That's judged by spelling alone.
 - Each flap repeats the linking words between the details.
 - The names and memories that the user gives come first, and invented ones fill the places after.
-- A sentence has to end with . ! ? or …, perhaps before a closing quote. It's given a capital,
-  unless it opens with punctuation such as a quote.
+- A sentence is given a capital, unless it opens with punctuation such as a quote.
+- A right-to-left letter is the first thing that a sentence is refused for. The digits and
+  punctuation of such a script aren't letters, and are accepted.
 - Whatever touches a memory's brackets, be it punctuation or a word, goes on the patch with the
   detail. A space just inside a bracket or beside a `|` is kept if it parts two words, as in
   `a goat[.| and a cow.]`. It's refused where it might only be padding, as in `un[happy | kind]`.

@@ -24,6 +24,11 @@ the two lies higher wins. One round window passes through all three, to the thin
 
 Give up to three names, up to three memories and one `--agreed` sentence. It invents the rest.
 
+- The card is made for English, and its own words are English. Other languages that run from left to
+  right are accepted. A memory or `--agreed` with even one letter of a right-to-left script, such as
+  Hebrew or Arabic, is refused. Names may be in any script.
+- A sentence has to end with `.`, `!`, `?` or `…`, which any of `" ' ” ’ » )` may follow, with no
+  space between. Other endings, such as `。`, `.“` and `! »`, are refused.
 - A memory is a whole sentence, with its full stop. In its brackets go the story's version of a
   detail, and then two sisters' corrections. With only one correction, the elder of the two sides
   with the story.
@@ -101,6 +106,7 @@ words against a real font.
   page, whole and at its true size. It's skipped where there's no Chromium.
 - Unless the sisters correct a known thing in it, a memory without brackets appears word for word,
   on the story arm and in all six tellings. One with a quotation mark always does.
+- A sentence is refused for any right-to-left letter in Unicode 17, and for no other letter.
 - A correction doesn't make one thing several in 125 sample sentences that need just one. The
   program doesn't parse English, so read `--show tellings` before you print.
 - A seed picks the same cloths whatever the words are.

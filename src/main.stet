@@ -71,10 +71,6 @@ fn read_memories(typed: [Text], edit rng: random.Rng) -> List<memory.Memory> {
 
 fn read_agreed(typed: Text?) -> Text? {
   text = try typed
-  if text.has('|') {
-    fail Refusal { message: "--agreed can have only one version" }
-  }
-
   memory.parse_sentence(text) catch problem {
     fail Refusal { message: "--agreed {problem.message}" }
   }

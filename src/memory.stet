@@ -4,6 +4,8 @@ import unicode
 pub table Problem | message: Str {
   blank           | "is blank"
   unprintable     | "has a character that can't be printed"
+  right_to_left   | "has right-to-left letters, which would read backward on the card"
+  extra_version   | "can have only one version"
   not_a_sentence  | "has to be a whole sentence that ends with . or ! or ?"
   bad_brackets    | "needs one pair of brackets, as in: We met [a goat|two goats]."
   version_count   | "needs two or three versions in its brackets, with | between them"
@@ -59,6 +61,23 @@ pub fn parse_words(typed: Str) -> Text {
   text
 }
 
+// Unicode keeps these ranges for scripts that run from right to left, including any that it adds.
+fn is_right_to_left_letter(char: Char) -> Bool {
+  is_in_range = match char {
+    '\u{590}'..='\u{8ff}' | '\u{fb1d}'..='\u{fdff}' | '\u{fe70}'..='\u{feff}' => true
+    '\u{10800}'..='\u{10fff}' | '\u{1e800}'..='\u{1efff}' => true
+    else => false
+  }
+
+  is_in_range and unicode.is_letter(char)
+}
+
+// A sentence's patches run from left to right. This is checked first, since mending anything else
+// wouldn't help. A name is never split into patches, so it may be in any script.
+fn check_direction(typed: Str) {
+  if typed.chars.any(char => is_right_to_left_letter(char)) { fail Problem.right_to_left }
+}
+
 fn capitalized(text: Str) -> Text {
   first = text.chars.first() else return ""
   "{unicode.title_char(first)}{text[first.utf8_size()..]}"
@@ -76,7 +95,10 @@ pub fn split_ending(sentence: Str) -> (Str, Str) {
   (words, sentence[words.size..])
 }
 
+// Reads a sentence that nobody disputes.
 pub fn parse_sentence(typed: Str) -> Text {
+  check_direction(typed)
+  if typed.has('|') { fail Problem.extra_version }
   text = parse_words(typed)
   _ = split_ending(text)
   capitalized(text)
@@ -86,6 +108,7 @@ pub fn parse_sentence(typed: Str) -> Text {
 // version is the story's, and the others are the sisters'. If there are only two, the elder sister
 // sides with the story.
 pub fn parse(typed: Str) -> Memory {
+  check_direction(typed)
   text = parse_words(typed)
   if text.count("[") != 1 or text.count("]") != 1 { fail Problem.bad_brackets }
   (head, some(rest)) = text.cut('[') else fail Problem.bad_brackets
