@@ -84,10 +84,12 @@ test "the sisters correct a memory that has no brackets" with scenarios {
   })
 }
 
+const warm_water = "The water was warm."
+
 // What Ama, Efua and Abena's card prints, given each memory as its elder and younger sister tell
 // it.
-fn tellings(elder: [Str; 3], younger: [Str; 3]) -> CommandResult {
-  ending = "gets the last word: The water was warm."
+fn tellings(elder: [Str; 3], younger: [Str; 3], agreed: Str = warm_water) -> CommandResult {
+  ending = "gets the last word: {agreed}"
   stdout = """
     Ama, then Efua, then Abena
       {younger[0]} {younger[1]} {younger[2]} Abena {ending}
@@ -113,9 +115,9 @@ fn tellings(elder: [Str; 3], younger: [Str; 3]) -> CommandResult {
 
 fn one_argument(text: Str) -> Text { "'" + text.replace("'", `'"'"'`) + "'" }
 
-fn tell(memories: [Str; 3], seed: u32 = 1) -> CommandResult {
+fn tell(memories: [Str; 3], seed: u32 = 1, agreed: Str = warm_water) -> CommandResult {
   options = memories.map(text => "-m {one_argument(text)}").join(" ")
-  run_command("-s {seed} --show tellings Ama Efua Abena {options} -a 'The water was warm.'")
+  run_command("-s {seed} --show tellings Ama Efua Abena {options} -a {one_argument(agreed)}")
 }
 
 test "a memory is kept whole, and its place picks the sentence that follows" with scenarios {
@@ -184,6 +186,36 @@ test "an apostrophe isn't a quotation mark, and brackets work in a quotation" wi
       ["{miss} a fishing boat.", "{shoes} the pier.", "{asked} the map?\""],
       ["{miss} the mail boat.", "{shoes} the rocks.", "{asked} the menu?\""],
     )
+  })
+}
+
+test "the first capital goes inside a quote, and leaves an iPhone alone" with scenarios {
+  tent = "eBay sold the tent."
+  with_tool(() => {
+    told = tell([`"we swam!"`, "[iPhones|cameras] broke.", `"[look|run]!" said Mum.`], agreed: tent)
+    expect told == tellings(
+      [`"We swam!" We cheered.`, "iPhones broke.", `"Look!" said Mum.`],
+      [`"We swam!" We sulked.`, "Cameras broke.", `"Run!" said Mum.`],
+      agreed: tent,
+    )
+  })
+}
+
+test "the first capital is looked for no further than the opening marks" with scenarios {
+  memories = ["…and then it [rained|snowed].", "(we [swam|sank].)", "'90s music [played|blared]."]
+  with_tool(() => {
+    expect tell(memories, agreed: "“never again.”") == tellings(
+      ["…and then it rained.", "(We swam.)", "'90s music played."],
+      ["…and then it snowed.", "(We sank.)", "'90s music blared."],
+      agreed: "“Never again.”",
+    )
+  })
+}
+
+test "names get no capital" with scenarios {
+  with_tool(() => {
+    printed = run_command(`ama '"efua"' deShawn --show tellings`).stdout
+    expect printed.lines()[0] == `ama, then "efua", then deShawn`
   })
 }
 
