@@ -1,3 +1,4 @@
+import arrays
 import ./lettering { Font }
 
 // The sentence as the story, the elder sister and the younger sister tell it.
@@ -217,4 +218,79 @@ test "a sentence may have any printable character but a letter of a right-to-lef
   }
 
   expect misjudged.first_items(5) == []
+}
+
+table Opener | text: Str {
+  double     | `"`
+  single     | "'"
+  curly      | "“"
+  curly_one  | "‘"
+  low        | "„"
+  angled     | "«"
+  aside      | "("
+}
+
+table FirstWord | typed: Str | told: Str {
+  plain         | "we"       | "We"
+  one_letter    | "a B&B"    | "A B&B"
+  capital       | "We"       | "We"
+  accented      | "élise"    | "Élise"
+  greek         | "είδαμε"   | "Είδαμε"
+  two_accents   | "ẹ̀wà"      | "Ẹ̀wà"
+  late_capital  | "deShawn"  | "DeShawn"
+  brand         | "iPhones"  | "iPhones"
+  foreign_brand | "eÉcole"   | "eÉcole"
+  accent_brand  | "ẹ̀Bay"     | "ẹ̀Bay"
+  number        | "90s"      | "90s"
+  ellipsis      | "…and"     | "…and"
+  other_mark    | "¿qué"     | "¿qué"
+  apostrophe    | "’twas"    | "’twas"
+  caseless      | "海a"      | "海a"
+}
+
+type Openers = List<Opener> where it.size <= 3
+
+test "a sentence and each version of a memory get the same first capital" (
+  openers: Openers,
+  word: FirstWord,
+  other: FirstWord,
+) {
+  marks = openers.map(opener => opener.text).join("")
+  expect parse_sentence("{marks}{word.typed} ran. (we hid.)") == "{marks}{word.told} ran. (we hid.)"
+  expect sentences("{marks}{word.typed} [ran|hid].")[1..]
+    == ["{marks}{word.told} ran.", "{marks}{word.told} hid."]
+  for typed in [
+    "{marks}[{word.typed} ran|{other.typed} hid].",
+    "[{marks}{word.typed} ran|{marks}{other.typed} hid].",
+  ] {
+    expect sentences(typed)[1..] == ["{marks}{word.told} ran.", "{marks}{other.told} hid."]
+  }
+}
+
+// The capital of ß is two letters, and that of ǆ is ǅ.
+table Piece | text: Str {
+  small     | "i"
+  capital   | "P"
+  sharp     | "ß"
+  digraph   | "ǆ"
+  digit     | "9"
+  space     | " "
+  quote     | `"`
+  aside     | "("
+  stop      | "."
+}
+
+test "the first capital changes one letter at most, wherever the brackets are" (
+  parts: [List<Piece>; 3],
+) {
+  [head, inside, tail] = arrays.map(parts, part => part.map(piece => piece.text).join(""))
+  whole = single_spaced("{head}{inside.trim()}a{tail}.")
+  told = sentences("{head}[{inside.trim()}a|zz]{tail}.")
+  for sentence in [told[0], parse_sentence(whole)] {
+    (typed, printed) = (whole.char_list(), sentence.char_list())
+    expect printed.size == typed.size
+    changed = List.filled_by(typed.size, at => at).filter(at => printed[at] != typed[at])
+    expect changed.size <= 1
+    expect changed.all(at => unicode.lower_char(printed[at]) == typed[at])
+  }
 }
