@@ -1,12 +1,5 @@
 # Notes
 
-## Open questions
-- **Should the first capital be cleverer?** The owner asked for it to stay as it was, so `"we swam!"`
-  gets none, and "iPhones broke." becomes "IPhones broke." It could skip opening quotes, and leave
-  alone a word that has a capital already.
-- **Should the preview's captions wrap?** They aren't part of the card, so they just shrink, to
-  1.5 mm with three of the longest names.
-
 ## Rules that must always hold
 1. The six folding orders tell six different holidays, and each pair of sisters disagrees about
    exactly one detail.
@@ -20,6 +13,7 @@
 7. Unless the sisters correct a known thing in it, a memory without brackets appears word for word,
    on the story arm and in all six tellings. They correct none in a memory with a quotation mark.
 8. No sentence that's accepted has a right-to-left letter.
+9. The first capital changes one letter of what I typed at most.
 
 ## Other rules
 - The first memory is disputed by the first and second sisters, the second by the second and third,
@@ -29,7 +23,10 @@
   with it, as in "half a crab" or "a goat on the hill eats". That's judged by spelling alone.
 - Each flap repeats the linking words between the details.
 - The names and memories that the user gives come first, and invented ones fill the places after.
-- A sentence is given a capital, unless it opens with punctuation such as a quote.
+- The first capital passes over any run of `" ' “ ‘ „ « (` at the very start, and no further. The next
+  character gets it, unless a capital comes straight after, as in "iPhones". That goes for `--agreed`
+  and for each version of a memory by itself, but not for names.
+- A letter and its accents count as one, for the first capital and before an apostrophe.
 - A right-to-left letter is the first thing that a sentence is refused for. The digits and
   punctuation of such a script aren't letters, and are accepted.
 - Whatever touches a memory's brackets, be it punctuation or a word, goes on the patch with the
@@ -47,6 +44,7 @@
 - Three names that would be under 2.6 mm on one line get a line each on the back of the card.
 - Rows break at spaces and run from left to right. Letters that Times lacks need a font on the
   machine that prints the card, and are stretched or squeezed to an estimated width.
+- The preview's captions don't wrap. They shrink, to 1.5 mm with three of the longest names.
 - The sheet asks a browser to print it landscape, with no margins but its own.
 - A seed picks the same cloths whatever the words are.
 - It exits with 2 if it refuses the command line, and with 1 if it can't write. `-o` replaces a file.

@@ -107,6 +107,7 @@ words against a real font.
 - Unless the sisters correct a known thing in it, a memory without brackets appears word for word,
   on the story arm and in all six tellings. One with a quotation mark always does.
 - A sentence is refused for any right-to-left letter in Unicode 17, and for no other letter.
+- The first capital changes one letter at most.
 - A correction doesn't make one thing several in 125 sample sentences that need just one. The
   program doesn't parse English, so read `--show tellings` before you print.
 - A seed picks the same cloths whatever the words are.

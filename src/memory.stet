@@ -78,9 +78,15 @@ fn check_direction(typed: Str) {
   if typed.chars.any(char => is_right_to_left_letter(char)) { fail Problem.right_to_left }
 }
 
+const marks_before_capital = "\"'“‘„«("
+
+// A word whose second letter is a capital, such as "iPhones", is spelled that way on purpose.
 fn capitalized(text: Str) -> Text {
-  first = text.chars.first() else return ""
-  "{unicode.title_char(first)}{text[first.utf8_size()..]}"
+  (marks, words) = unicode.split_prefix_where(text, char => marks_before_capital.chars.has(char))
+  first = words.chars.first() else return text
+  second = unicode.graphemes(words).get(1) else ""
+  if second.chars.any(char => unicode.is_upper(char)) { return text }
+  "{marks}{unicode.title_char(first)}{words[first.utf8_size()..]}"
 }
 
 fn is_stop(char: Char) -> Bool { char is '.' | '!' | '?' | '…' }
