@@ -72,7 +72,7 @@ type, and drawing the plan as SVG, are only tested.
   fixed rectangle. That the outline goes around this rectangle is only tested.
 - Each patch is wide enough for anyone's version, and each name fits the room for its tag, in type
   of 2.6 mm or more. The agreed sentence's lines stay 1 mm inside the round window, in type of
-  2.2 mm or more. All this goes by how the program measures Times, which isn't proved. That those
+  2.2 mm or more. All this goes by how the program measures Times, which is only tested. That those
   lines spell the whole sentence, and that a patch is tall enough for its words, are only tested.
 - No two sisters get the same motif, or a palette from the same one of red, gold and cool. That they
   really look different is only tested.
@@ -89,8 +89,7 @@ These say nothing of a card that's refused. That ordinary words are accepted is 
 
 The scripts in test/ run the built program on 48 cards: invented ones, ones from known words, and
 the fullest. They see its SVG through test/picture.py, a small model of what's painted over what,
-which takes each line of words as a box. Only test/paper.py uses a browser, and no test checks the
-words against a real font.
+which takes each line of words as a box. Only test/paper.py uses a browser.
 
 - test/fold.py cuts out each sheet and folds it in all six orders. The cross stays in one piece, the
   words are upright and show whole even if a fold is 0.6 mm out, and each order reads as
@@ -104,6 +103,9 @@ words against a real font.
   the sheet's colours.
 - test/paper.py prints three sheets to PDF from Chromium, on A4 and on Letter. Each comes out on one
   page, whole and at its true size. It's skipped where there's no Chromium.
+- Each printable ASCII character, in both faces, is measured as wide as it is in Liberation Serif,
+  which has the widths of Times, and the SVG names only such fonts. Other characters' widths are
+  estimates, and aren't compared with real type.
 - Unless the sisters correct a known thing in it, a memory without brackets appears word for word,
   on the story arm and in all six tellings. One with a quotation mark always does.
 - A sentence is refused for any right-to-left letter in Unicode 17, and for no other letter.

@@ -50,3 +50,13 @@ test "words can't turn into markup" {
   drawn = words("<b>R&R", Font { face: :plain, size: 10 }, Point { x: 0, y: 0 }, ink)
   expect drawn.xml().contains(">&lt;b&gt;R&amp;R</text>")
 }
+
+test "the words are set in Times, or in a font that's made to its widths" {
+  drawn = document(Rect { left: 0, top: 0, right: 10, bottom: 10 }, "", "")
+  (_, some(rest)) = drawn.cut_text(`font-family="`) else panic("the document names no font")
+  names = rest.cut('"').0.replace("&#39;", "'").split_text(", ").list()
+  expect names.last() == "serif" and names.size > 1
+  expect names[..names.size - 1].all(
+    name => name is "'Times New Roman'" | "Times" | "'Liberation Serif'" | "Tinos"
+  )
+}
