@@ -89,7 +89,7 @@ These say nothing of a card that's refused. That ordinary words are accepted is 
 
 The scripts in test/ run the built program on 48 cards: invented ones, ones from known words, and
 the fullest. They see its SVG through test/picture.py, a small model of what's painted over what,
-which takes each line of words as a box. Only test/paper.py uses a browser.
+which takes each line of words as a box. Only test/paper.py and test/widths.py use a browser.
 
 - test/fold.py cuts out each sheet and folds it in all six orders. The cross stays in one piece, the
   words are upright and show whole even if a fold is 0.6 mm out, and each order reads as
@@ -103,6 +103,10 @@ which takes each line of words as a box. Only test/paper.py uses a browser.
   the sheet's colours.
 - test/paper.py prints three sheets to PDF from Chromium, on A4 and on Letter. Each comes out on one
   page, whole and at its true size. It's skipped where there's no Chromium.
+- test/widths.py has Chromium set the words of seven cards in the font that it finds for them, with
+  every printable ASCII character in both faces. Apart from kerning, no line is squeezed or stretched
+  by more than rounding. It's skipped where there's no Chromium, and fails if that has no Times or
+  look-alike.
 - Each printable ASCII character, in both faces, is measured as wide as it is in Liberation Serif,
   which has the widths of Times, and the SVG names only such fonts. Other characters' widths are
   estimates, and aren't compared with real type.

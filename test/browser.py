@@ -1,4 +1,4 @@
-"""Prints SVG files to PDF in Chromium, with the print dialog's settings left as they come."""
+"""Opens SVG files in Chromium, and prints them with the dialog's settings left as they come."""
 import base64
 import contextlib
 import itertools
@@ -49,8 +49,14 @@ class Browser:
         tab = self.call("Target.attachToTarget", targetId=target, flatten=True)["sessionId"]
         self.call("Page.navigate", tab, url=file.as_uri())
         loaded = "new Promise(done => document.readyState == 'complete' ? done() : onload = done)"
-        self.call("Runtime.evaluate", tab, expression=loaded, awaitPromise=True)
+        self.evaluate(tab, loaded)
         return tab
+
+    def evaluate(self, tab, expression):
+        options = {"awaitPromise": True, "returnByValue": True}
+        reply = self.call("Runtime.evaluate", tab, expression=expression, **options)
+        assert "exceptionDetails" not in reply, reply
+        return reply["result"].get("value")
 
     def print(self, tab, paper, is_landscape):
         width, height = (side / 25.4 for side in PAPERS[paper])
