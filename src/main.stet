@@ -59,6 +59,10 @@ fn read_names(typed: [Text]) -> List<Text> {
 }
 
 fn read_memories(typed: [Text], edit rng: random.Rng) -> List<memory.Memory> {
+  claim if succeeds {
+    every text in typed { not memory.has_right_to_left_letter(text) }
+  }
+
   var memories = List<memory.Memory>()
   for index, text in typed {
     memories.push(quibble.disputed(text, index, edit rng) catch problem {
@@ -92,6 +96,13 @@ fn lay_out(take story: Story) -> Layout {
 }
 
 fn make(options: Options, seed: u64) -> Text {
+  // No card is made from a sentence that would read backward on it.
+  claim if succeeds {
+    every text in options.memories { not memory.has_right_to_left_letter(text) }
+  }
+
+  claim if succeeds and options.agreed is some(text) { not memory.has_right_to_left_letter(text) }
+
   var rng = random.new(seed)
 
   // These are chosen first, so that a seed keeps its cloths when the words are changed.

@@ -72,10 +72,14 @@ fn is_right_to_left_letter(char: Char) -> Bool {
   is_in_range and unicode.is_letter(char)
 }
 
+pub fn has_right_to_left_letter(text: Str) -> Bool {
+  text.chars.any(char => is_right_to_left_letter(char))
+}
+
 // A sentence's patches run from left to right. This is checked first, since mending anything else
 // wouldn't help. A name is never split into patches, so it may be in any script.
 fn check_direction(typed: Str) {
-  if typed.chars.any(char => is_right_to_left_letter(char)) { fail Problem.right_to_left }
+  if has_right_to_left_letter(typed) { fail Problem.right_to_left }
 }
 
 const marks_before_capital = "\"'“‘„«("

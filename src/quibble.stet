@@ -116,6 +116,7 @@ fn has_quotation_mark(text: Str) -> Bool {
 // correct a thing that they know, or else leave it whole and dispute a sentence that follows it.
 pub fn disputed(typed: Str, position: Int, edit rng: Rng) -> Memory {
   require 0 <= position < 3
+  claim if succeeds { not memory.has_right_to_left_letter(typed) }
 
   if typed.has('[') or typed.has(']') or typed.has('|') { return memory.parse(typed) }
   sentence = memory.parse_sentence(typed)
