@@ -57,8 +57,8 @@ card is 88 × 64 mm.
 No card is made if a memory or `--agreed`, as you typed it, has a right-to-left letter. Which letters
 those are, and what the refusal says, are only tested.
 
-The rest are about the card's plan, from the point where the memories have been read. Reading what
-you type, and drawing the plan as SVG, are only tested.
+The others are about the card's plan, from the point where the memories have been read. The rest of
+reading what you type, and drawing the plan as SVG, are only tested.
 
 - The story has its own version of each detail, and the folded card has that of the higher of the
   two sisters who dispute it.

@@ -164,6 +164,17 @@ test "no sentence follows a memory with brackets or a corrected thing" with scen
   })
 }
 
+test "the memory whose type test/widths.py measures is told as it was typed" with scenarios {
+  viv = "Viv gave seven vivid waves to"
+  rain = "It rained all week."
+  with_tool(() => {
+    expect tell(["{viv} [a van|a vicar].", "We saw [a turtle|a shark].", rain]) == tellings(
+      ["{viv} a van.", "We saw a turtle.", "{rain} We still laugh about it."],
+      ["{viv} a vicar.", "We saw a shark.", "{rain} We still argue about it."],
+    )
+  })
+}
+
 test "nobody is misquoted" with scenarios {
   map = `Dad asked, "Did you bring the map?"`
   beach = "Mum shouted, 'Get off the beach!'"
