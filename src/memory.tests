@@ -1,4 +1,3 @@
-import arrays
 import ./lettering { Font }
 
 // The sentence as the story, the elder sister and the younger sister tell it.
@@ -280,10 +279,12 @@ table Piece | text: Str {
   stop      | "."
 }
 
+fn joined(pieces: [Piece]) -> Text { pieces.map(piece => piece.text).join("") }
+
 test "the first capital changes one letter at most, wherever the brackets are" (
   parts: [List<Piece>; 3],
 ) {
-  [head, inside, tail] = arrays.map(parts, part => part.map(piece => piece.text).join(""))
+  (head, inside, tail) = (joined(parts[0]), joined(parts[1]), joined(parts[2]))
   whole = single_spaced("{head}{inside.trim()}a{tail}.")
   told = sentences("{head}[{inside.trim()}a|zz]{tail}.")
   for sentence in [told[0], parse_sentence(whole)] {
