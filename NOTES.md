@@ -1,23 +1,35 @@
 # Notes
 
 ## Rules that must always hold
-1. The six folding orders tell six different holidays, and each pair of sisters disagrees about
-   exactly one detail.
+1. However the sisters are paired, the six folding orders tell six different holidays, and each pair
+   disagrees about exactly one detail.
 2. Exactly one window passes through all three flaps, and it shows the thing they all remember.
 3. When I fold the card, every window lines up with the words under it, and every word is upright.
-   The folded card reads as the printed tellings do.
+   However the sisters are paired, the folded card reads as the printed tellings do.
 4. No cut leaves a piece falling out, or cuts through a word. A window's scrap doesn't count.
 5. Every telling reads as whole sentences, and none of my words is lost or runs off its patch. I
    answer for the grammar of what I type, and the program answers for what it adds.
 6. Each sister has a pattern and colours of her own.
-7. Unless the sisters correct a known thing in it, a memory without brackets appears word for word,
-   on the story arm and in all six tellings. They correct none in a memory with a quotation mark.
+7. Unless a `--says` or the sisters' correction of a known thing changes it, a memory without
+   brackets appears word for word, on the story arm and in all six tellings. They correct no known
+   thing in a memory with a quotation mark or a `--says`.
 8. No sentence that's accepted has a right-to-left letter.
 9. The first capital changes one letter of what I typed at most.
+10. Whenever a sister is folded last, the card shows every version that `--says` gave her, on her
+    own patch.
+11. Adding `--says` changes nothing that the seed picks: the cloths, and the invented names, memories
+    and agreed sentence.
 
 ## Other rules
-- The first memory is disputed by the first and second sisters, the second by the second and third,
-  and the third by the first and third.
+- Each memory in turn gets the earliest pair that includes all who correct it and lets the rest
+  work. The pairs rank first and second sisters, second and third, and then first and third.
+- A sister who sides with the story counts as correcting that memory. Her version is printed as she
+  typed it, even if its case isn't the story's. If she's the only one, it's refused.
+- The words of a `--says` are looked for in what I typed, and not in added or invented sentences.
+  Finds that overlap count separately, so `ha ha` is twice in `ha ha ha`. `ß` matches `SS`, but an
+  accent has to match, and `'` isn't `’`.
+- A name with a colon in it can't be used in `--says`.
+- If the whole card is too full, or two orders would read the same, the refusal quotes every `--says`.
 - A known thing is corrected only at the end of a memory or before a word such as "to" or "on", and
   not in a memory with a word such as "was" or "it". Nor is it made plural if another word may agree
   with it, as in "half a crab" or "a goat on the hill eats". That's judged by spelling alone.
@@ -26,7 +38,8 @@
 - The first capital passes over any run of `" ' “ ‘ „ « (` at the very start, and no further. The next
   character gets it, unless a capital comes straight after, as in "iPhones". That goes for `--agreed`
   and for each version of a memory by itself, but not for names.
-- A letter and its accents count as one, for the first capital and before an apostrophe.
+- A letter and its accents count as one, for the first capital, before an apostrophe, and at either
+  end of the words that a `--says` quotes.
 - A right-to-left letter is the first thing that a sentence is refused for. The digits and
   punctuation of such a script aren't letters, and are accepted.
 - Whatever touches a memory's brackets, be it punctuation or a word, goes on the patch with the
