@@ -50,7 +50,7 @@ fn flap(card: Layout, sister: Sister, cloth: Cloth) -> Html {
   palette = cloth.palette
   var parts: List<Html> = [cloth.draw(Int(sister), cross.card)]
   for patch in card.rows.patches {
-    if sister.has_window(spot_of(patch)) { continue }
+    if sister.has_window(spot_of(patch), card.story.pairing) { continue }
     (backing, color) = match patch.content {
       :linking(_) => (svg.rect(patch.box, 8, cream, palette.dark, 3), ink)
       :detail(_) => (sewn_patch(patch.box, palette), palette.lettering)

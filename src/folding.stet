@@ -2,12 +2,41 @@
 
 pub type Sister = eldest | middle | youngest
 
-// Each dispute is between two sisters, who both patch its detail. The third has a window there.
-pub table Dispute | elder: Sister | younger: Sister {
-  opening         | :eldest       | :middle
-  turning         | :middle       | :youngest
-  closing         | :eldest       | :youngest
+// The three memories, by their places in the story.
+pub type Dispute = opening | turning | closing
+
+// These are in order of rank.
+pub table Pair | elder: Sister | younger: Sister {
+  older_two    | :eldest       | :middle
+  younger_two  | :middle       | :youngest
+  outer_two    | :eldest       | :youngest
 }
+
+pub fn Pair.has(self, sister: Sister) -> Bool { sister == @elder or sister == @younger }
+
+// Each dispute is between two sisters, who both patch its detail. The third has a window there.
+pub data Pairing { opening: Pair, turning: Pair, closing: Pair }
+  where opening != turning and turning != closing and opening != closing
+
+pub fn Pairing.pair(self, dispute: Dispute) -> Pair {
+  match dispute {
+    :opening => @opening
+    :turning => @turning
+    :closing => @closing
+  }
+}
+
+// These are ranked by the first memory's pair, and then by the second's.
+pub const pairings: [Pairing; 6] = [
+  Pairing { opening: :older_two, turning: :younger_two, closing: :outer_two },
+  Pairing { opening: :older_two, turning: :outer_two, closing: :younger_two },
+  Pairing { opening: :younger_two, turning: :older_two, closing: :outer_two },
+  Pairing { opening: :younger_two, turning: :outer_two, closing: :older_two },
+  Pairing { opening: :outer_two, turning: :older_two, closing: :younger_two },
+  Pairing { opening: :outer_two, turning: :younger_two, closing: :older_two },
+]
+
+claim every pairing: Pairing { pairings.has(pairing) }
 
 // The kinds of place on the card. `linking` words lie between the details, and are the same on
 // every arm. `agreed` is the one thing that all three remember.
@@ -30,43 +59,56 @@ pub const orders: [Order; 6] = [
 
 claim every order: Order { orders.has(order) }
 
-pub fn Sister.has_window(self, spot: Spot) -> Bool {
+pub fn Sister.has_window(self, spot: Spot, pairing: Pairing) -> Bool {
   match spot {
     :linking => false
-    :detail(dispute) => self != dispute.elder and self != dispute.younger
+    :detail(dispute) => not pairing.pair(dispute).has(self)
     :agreed => true
   }
 }
 
 // Looks down through the folded flaps, as far as the first that has no window at this spot.
-pub fn Order.voice_at(self, spot: Spot) -> Voice {
+pub fn Order.voice_at(self, spot: Spot, pairing: Pairing) -> Voice {
   // One window passes through all three flaps, and no other does.
   claim (result is :story) == (spot is :agreed)
 
-  if not @last.has_window(spot) { return :sister(@last) }
-  if not @second.has_window(spot) { return :sister(@second) }
-  if not @first.has_window(spot) { return :sister(@first) }
+  if not @last.has_window(spot, pairing) { return :sister(@last) }
+  if not @second.has_window(spot, pairing) { return :sister(@second) }
+  if not @first.has_window(spot, pairing) { return :sister(@first) }
   :story
 }
 
-pub proof fn each_pair_patches_one_detail_in_common(one: Sister, other: Sister) {
+pub proof fn each_pair_patches_one_detail_in_common(one: Sister, other: Sister, pairing: Pairing) {
   require one != other
 
   claim Dispute.all.count(dispute => {
-    not one.has_window(:detail(dispute)) and not other.has_window(:detail(dispute))
+    not one.has_window(:detail(dispute), pairing)
+      and not other.has_window(:detail(dispute), pairing)
   }) == 1
 }
 
 test "the top flap's window shows the sister under her" {
   order = Order { first: :middle, second: :eldest, last: :youngest }
-  expect order.voice_at(:detail(:opening)) == :sister(:eldest)
-  expect order.voice_at(:detail(:turning)) == :sister(:youngest)
-  expect order.voice_at(:detail(:closing)) == :sister(:youngest)
-  expect order.voice_at(:linking) == :sister(:youngest)
-  expect order.voice_at(:agreed) == :story
+  pairing = Pairing { opening: :older_two, turning: :younger_two, closing: :outer_two }
+  expect order.voice_at(:detail(:opening), pairing) == :sister(:eldest)
+  expect order.voice_at(:detail(:turning), pairing) == :sister(:youngest)
+  expect order.voice_at(:detail(:closing), pairing) == :sister(:youngest)
+  expect order.voice_at(:linking, pairing) == :sister(:youngest)
+  expect order.voice_at(:agreed, pairing) == :story
+}
+
+test "a sister's window is at the memory that the other two dispute" {
+  pairing = Pairing { opening: :outer_two, turning: :older_two, closing: :younger_two }
+  windows = Sister.all.map(sister => {
+    Dispute.all.filter(dispute => sister.has_window(:detail(dispute), pairing))
+  })
+
+  expect windows == [[:closing], [:opening], [:turning]]
 }
 
 test "no two orders have the same winners" {
-  winners = orders.map(order => Dispute.all.map(dispute => order.voice_at(:detail(dispute))))
+  pairing = each(pairings)
+  winners =
+    orders.map(order => Dispute.all.map(dispute => order.voice_at(:detail(dispute), pairing)))
   expect Set.of(winners).size == 6
 }

@@ -121,12 +121,13 @@ pub fn Layout.windows(self, sister: Sister) -> List<Window> {
   // window is only 0.4 mm inside its patch, where the words are 1.6 mm from each end.
   claim any window in result { window.box == sun and 2 * window.radius == sun.width() }
   claim every patch in @rows.patches {
-    if sister.has_window(spot_of(patch)) {
+    if sister.has_window(spot_of(patch), @story.pairing) {
       any window in result { window.box == patch.box.inset(4) }
     }
   }
 
-  claim result.size == 1 + @rows.patches.count(patch => sister.has_window(spot_of(patch)))
+  claim result.size
+    == 1 + @rows.patches.count(patch => sister.has_window(spot_of(patch), @story.pairing))
 
   // A window that's clear of the edges and of every other window can't cut a piece loose.
   claim every window in result { window.box.is_within(cross.solid_area.inset(rim)) }
@@ -137,17 +138,20 @@ pub fn Layout.windows(self, sister: Sister) -> List<Window> {
   // Nor does it cut into her own words.
   claim every window in result {
     are_apart(window.box, tag_area) and every patch in @rows.patches {
-      sister.has_window(spot_of(patch)) or are_apart(window.box, patch.box)
+      sister.has_window(spot_of(patch), @story.pairing) or are_apart(window.box, patch.box)
     }
   }
 
   var windows = List<Window>()
   for patch in @rows.patches {
-    if sister.has_window(spot_of(patch)) {
+    if sister.has_window(spot_of(patch), @story.pairing) {
       windows.push(Window { box: patch.box.inset(window_inset), radius: 8 })
     }
   }
 
-  if sister.has_window(:agreed) { windows.push(Window { box: sun, radius: sun.width() / 2 }) }
+  if sister.has_window(:agreed, @story.pairing) {
+    windows.push(Window { box: sun, radius: sun.width() / 2 })
+  }
+
   windows
 }

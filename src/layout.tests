@@ -6,8 +6,11 @@ fn layout_of(given: Given, seed: u32 = 0) -> Layout {
   Layout(stock.complete(given, edit rng))
 }
 
-test "each flap has the round window, and one for the dispute she stays out of" (seed: u32) {
-  layout = layout_of(Given {}, seed)
+test "each flap has the round window, and one for the dispute she stays out of" (
+  seed: u32,
+  pairing: folding.Pairing,
+) {
+  layout = Layout(Story { ..layout_of(Given {}, seed).story, pairing })
   windows = Sister.all.map(sister => layout.windows(sister))
   expect windows.all(own => own.size == 2 and own[1].box == sun)
   expect Set.of(windows.map(own => own[0].box)).size == 3

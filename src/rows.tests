@@ -20,7 +20,8 @@ fn read_back(told: Story, rows: Rows) -> Text {
         parts.push(words)
       }
       :detail(dispute) => {
-        voices: List<folding.Voice> = [:story, :sister(dispute.elder), :sister(dispute.younger)]
+        pair = told.pairing.pair(dispute)
+        voices: List<folding.Voice> = [:story, :sister(pair.elder), :sister(pair.younger)]
         font = detail_font(rows.size)
         expect voices.all(voice => font.width(told.detail(dispute, voice)) <= room)
         parts.push(told.detail(dispute, :story))

@@ -94,6 +94,7 @@ pub fn complete(given: Given, edit rng: Rng) -> Story {
   Story {
     names: [cast[0], cast[1], cast[2]],
     memories: [memories[0], memories[1], memories[2]],
+    pairing: folding.pairings[0],
     agreed: given.agreed else pick(edit rng, agreements),
   }
 }

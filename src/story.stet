@@ -1,9 +1,9 @@
 // One holiday, and how each folding order tells it.
-import ./folding { Dispute, Order, Sister, Voice }
+import ./folding { Dispute, Order, Pairing, Sister, Voice }
 import ./memory { Memory, reading_key }
 
 // `names` are in the order of Sister's cases, and `memories` in the order of Dispute's.
-pub data Story { names: [Text; 3], memories: [Memory; 3], agreed: Text }
+pub data Story { names: [Text; 3], memories: [Memory; 3], pairing: Pairing, agreed: Text }
 
 pub fn Story.name(self, sister: Sister) -> Str { @names[Int(sister)] }
 
@@ -12,15 +12,16 @@ pub fn Story.memory(self, dispute: Dispute) -> read Memory { @memories[Int(dispu
 // A sister who has no part in a dispute leaves the story's version alone.
 pub fn Story.detail(self, dispute: Dispute, voice: Voice) -> Str {
   versions = @memory(dispute).versions
+  pair = @pairing.pair(dispute)
   match voice {
-    :sister(sister) if sister == dispute.elder => versions.elder
-    :sister(sister) if sister == dispute.younger => versions.younger
+    :sister(sister) if sister == pair.elder => versions.elder
+    :sister(sister) if sister == pair.younger => versions.younger
     else => versions.original
   }
 }
 
 fn Story.sentence(self, dispute: Dispute, order: Order) -> Text {
-  @memory(dispute).sentence_with(@detail(dispute, order.voice_at(:detail(dispute))))
+  @memory(dispute).sentence_with(@detail(dispute, order.voice_at(:detail(dispute), @pairing)))
 }
 
 fn Story.holiday(self, order: Order) -> Text {
@@ -43,9 +44,10 @@ pub fn Story.telling(self, order: Order) -> Text {
 // The story has its own version of each detail. Over it, the higher of the two sisters has hers.
 pub proof fn the_higher_sister_wins(story: Story, dispute: Dispute, order: Order) {
   spec versions = story.memory(dispute).versions
-  spec is_elder_higher = order.last == dispute.elder or order.first == dispute.younger
+  spec pair = story.pairing.pair(dispute)
+  spec is_elder_higher = order.last == pair.elder or order.first == pair.younger
   claim story.detail(dispute, :story) == versions.original
-  claim story.detail(dispute, order.voice_at(:detail(dispute)))
+  claim story.detail(dispute, order.voice_at(:detail(dispute), story.pairing))
     == if is_elder_higher { versions.elder } else { versions.younger }
 }
 
