@@ -21,6 +21,7 @@ the two lies higher wins. One round window passes through all three, to the thin
 
     tmp/main --seed 5 --show folded -o preview.svg
     tmp/main --seed 5 --show tellings
+    tmp/main --seed 5 --show sisters
 
 Give up to three names, up to three memories and one `--agreed` sentence. It invents the rest.
 
@@ -46,6 +47,8 @@ Give up to three names, up to three memories and one `--agreed` sentence. It inv
   any of `" “ ” „ ‘ « »`, or a `'` with no letter or digit just before it.
 - Only brackets let you choose what's disputed, and they work inside a quotation too.
 - `--show folded` draws the card in all six orders, and `--show tellings` prints their words.
+- `--show sisters` lists each sister's two memories as she tells them, and whom she's against in
+  each, so that she can approve her words before you print.
 - The same `--seed` and words make the same card. If you give no seed, it tells you the one it chose.
 
 Print the sheet landscape, on one side of A4 or Letter, without adding margins. Cut out the cross

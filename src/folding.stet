@@ -14,6 +14,12 @@ pub table Pair | elder: Sister | younger: Sister {
 
 pub fn Pair.has(self, sister: Sister) -> Bool { sister == @elder or sister == @younger }
 
+pub fn Pair.other(self, sister: Sister) -> Sister {
+  require @has(sister)
+
+  if sister == @elder { @younger } else { @elder }
+}
+
 // Each dispute is between two sisters, who both patch its detail. The third has a window there.
 pub data Pairing { opening: Pair, turning: Pair, closing: Pair }
   where opening != turning and turning != closing and opening != closing

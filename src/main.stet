@@ -18,7 +18,7 @@ data Options {
   memories: List<Text>,  // up to three that they dispute, such as "We met [a goat|two goats]."
   agreed: Text?,         // the one that they all remember, such as "The water was warm."
   seed: u64?,            // the same number makes the same card again
-  show: View = :sheet,   // the SVG to print, an SVG of all six foldings, or their words
+  show: View = :sheet,   // the SVG to print, an SVG of six foldings, their words, or each sister's
   out: cli.File?,        // save it here, and don't print it
 }
   where names.size <= 3, "a card has only three sisters",
@@ -33,7 +33,7 @@ Options is cli.Cli {
   out as "-o --out FILE"
 }
 
-type View = sheet | folded | tellings
+type View = sheet | folded | tellings | sisters
 
 // A seed that the program chooses is short enough to type in again.
 const fresh_seeds = 1_000_000
@@ -122,6 +122,7 @@ fn make(options: Options, seed: u64) -> Text {
     :sheet => sheet.draw(card, cloths, seed)
     :folded => preview.draw(card, cloths)
     :tellings => card.story.all_tellings()
+    :sisters => card.story.all_sisters()
   }
 }
 

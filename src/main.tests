@@ -483,3 +483,41 @@ test "a seed that the program chose is reported, so that a preview can be printe
     expect run_command("--show tellings {option}") == CommandResult { stdout: first.stdout }
   })
 }
+
+test "each sister is shown her two memories, whole as she tells them" with scenarios {
+  memories = "-m 'We saw [a turtle|a shark].' -m 'We met a goat.' -m 'It rained all week.'"
+  stdout = """
+    Ama
+      against Efua: We saw a turtle.
+      against Abena: It rained all week. We still laugh about it.
+
+    Efua
+      against Ama: We saw a shark.
+      against Abena: We met two goats.
+
+    Abena
+      against Efua: We met a small donkey.
+      against Ama: It rained all week. We still argue about it.
+
+    """
+  with_tool(() => {
+    expect run_command("--seed 1 --show sisters Ama Efua Abena {memories} -a '{warm_water}'")
+      == CommandResult { stdout }
+  })
+}
+
+test "the sisters' view refuses what the sheet does" with scenarios {
+  long = "Very ".repeat(90) + "long."
+  options = each(
+    "Ama ama",
+    "'{long}'",
+    "-m '{long}'",
+    "-a '{long}'",
+    "-m 'We swam[.|. We sang.]' -m '[We ate.|We sang. We ate.]'",
+  )
+
+  with_tool(() => {
+    refused = run_command("-s 1 {options} --show sisters")
+    expect refused.exit_code == 2 and refused == run_command("-s 1 {options}")
+  })
+}

@@ -68,3 +68,20 @@ pub fn Story.all_tellings(self) -> Text {
 pub fn Story.folding_names(self, order: Order) -> Text {
   "{@name(order.first)}, then {@name(order.second)}, then {@name(order.last)}"
 }
+
+// Lists each sister's name above her two memories, as she tells them.
+pub fn Story.all_sisters(self) -> Text {
+  Sister.all.map(sister => "{@name(sister)}\n{@own_memories(sister)}").join("\n")
+}
+
+fn Story.own_memories(self, sister: Sister) -> Text {
+  var lines = ""
+  for dispute in Dispute.all {
+    pair = @pairing.pair(dispute)
+    if not pair.has(sister) { continue }
+    sentence = @memory(dispute).sentence_with(@detail(dispute, :sister(sister)))
+    lines.add("  against {@name(pair.other(sister))}: {sentence}\n")
+  }
+
+  lines
+}
