@@ -78,7 +78,7 @@ pub fn has_right_to_left_letter(text: Str) -> Bool {
 
 // A sentence's patches run from left to right. This is checked first, since mending anything else
 // wouldn't help. A name is never split into patches, so it may be in any script.
-fn check_direction(typed: Str) {
+pub fn check_direction(typed: Str) {
   if has_right_to_left_letter(typed) { fail Problem.right_to_left }
 }
 

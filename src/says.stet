@@ -1,0 +1,80 @@
+// What a sister says that she remembers, as in "Abena: the ferry|a raft".
+import ./folding { Dispute, Sister }
+import ./memory { reading_key }
+import ./search
+
+pub table Problem | message: Str {
+  bad_form        | "needs a name, a colon and two parts with | between, as in Ama: a goat|two goats"
+  has_bracket     | "can't have a square bracket after its colon"
+  unknown_name    | "doesn't begin with one of the names that you gave"
+  blank_part      | "has a blank part"
+  not_found       | "quotes words that aren't in any of your memories without brackets"
+  found_twice     | "quotes words that are in your memories more than once"
+  lost_ending     | "would leave its memory without a . or ! or ? to end the sentence"
+  second_time     | "is her second correction of that memory"
+  third_sister    | "corrects a memory that the other two sisters already correct"
+  other_words     | "has to quote the same words as the other sister who corrects that memory"
+}
+
+// A memory in three parts. The middle one is what a sister quotes, in the memory's own spelling.
+pub data Quote { dispute: Dispute, head: Text, words: Text, tail: Text }
+
+pub data Correction { typed: Text, sister: Sister, quote: Quote, version: Text }
+
+fn parse_part(typed: Str) -> Text {
+  memory.parse_words(typed) catch memory.Problem(problem) {
+    if problem is :blank { fail Problem.blank_part }
+    fail problem
+  }
+}
+
+fn find_quote(words: Str, memories: [Text]) -> Quote {
+  var found: Quote? = none
+  for index, typed in memories {
+    if typed.has('[') { continue }
+    text = memory.parse_words(typed)
+    for span in search.whole_words(text, words) {
+      if found is not none { fail Problem.found_twice }
+      found = Quote {
+        dispute: Dispute.all[index],
+        head: text[..span.start],
+        words: text[span.start..span.end],
+        tail: text[span.end..],
+      }
+    }
+  }
+
+  found else fail Problem.not_found
+}
+
+// `names` and `memories` are the ones that the user typed, which have already been accepted.
+pub fn parse(typed: Str, names: [Text], memories: [Text]) -> Correction {
+  (name, some(rest)) = typed.cut(':') else fail Problem.bad_form
+  memory.check_direction(rest)
+  if rest.has('[') or rest.has(']') { fail Problem.has_bracket }
+  [quoted, hers] = rest.split('|').list() else fail Problem.bad_form
+  index = names.find_where(given => reading_key(given) == reading_key(name))
+    else fail Problem.unknown_name
+  words = parse_part(quoted)
+  version = parse_part(hers)
+  quote = find_quote(words, memories)
+  _ = memory.split_ending("{quote.head}{version}{quote.tail}") catch _ { fail Problem.lost_ending }
+  Correction { typed, sister: Sister.all[index], quote, version }
+}
+
+pub type Corrections { pub readonly all: List<Correction> = [] }
+
+pub fn Corrections.new() -> Corrections { Corrections {} }
+
+pub fn Corrections.of(self, dispute: Dispute) -> List<Correction> {
+  @all.filter(correction => correction.quote.dispute == dispute)
+}
+
+// One or two sisters may correct a memory, once each, and both have to quote the same words.
+pub fn Corrections.add(edit self, take correction: Correction) {
+  earlier = @of(correction.quote.dispute)
+  if earlier.any(other => other.sister == correction.sister) { fail Problem.second_time }
+  if earlier.size >= 2 { fail Problem.third_sister }
+  if earlier.any(other => other.quote != correction.quote) { fail Problem.other_words }
+  @all.push(correction)
+}
