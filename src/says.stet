@@ -1,5 +1,5 @@
 // What a sister says that she remembers, as in "Abena: the ferry|a raft".
-import ./folding { Dispute, Sister }
+import ./folding { Dispute, Pair, Pairing, Sister }
 import ./memory { reading_key }
 import ./search
 
@@ -77,4 +77,34 @@ pub fn Corrections.add(edit self, take correction: Correction) {
   if earlier.size >= 2 { fail Problem.third_sister }
   if earlier.any(other => other.quote != correction.quote) { fail Problem.other_words }
   @all.push(correction)
+}
+
+fn Corrections.is_correcting(self, sister: Sister, dispute: Dispute) -> Bool {
+  @all.any(correction => correction.sister == sister and correction.quote.dispute == dispute)
+}
+
+// A memory's pair includes every sister who corrects it.
+fn Corrections.allows(self, pairing: Pairing) -> Bool {
+  @all.all(correction => pairing.pair(correction.quote.dispute).has(correction.sister))
+}
+
+// Why the three pairs can't have a memory each.
+pub type Clash = two_memories(Pair) | all_three(Sister)
+
+// Gives the first memory the earliest pair that lets the rest work, and then the second.
+pub fn Corrections.pairing(self) -> Pairing {
+  for pair in Pair.all {
+    shared = Dispute.all.count(dispute => {
+      @is_correcting(pair.elder, dispute) and @is_correcting(pair.younger, dispute)
+    })
+
+    if shared >= 2 { fail Clash.two_memories(pair) }
+  }
+
+  for sister in Sister.all {
+    if Dispute.all.all(dispute => @is_correcting(sister, dispute)) { fail Clash.all_three(sister) }
+  }
+
+  folding.pairings.first_where(pairing => @allows(pairing))
+    else panic("only those two clashes rule out every pairing")
 }

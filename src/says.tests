@@ -73,3 +73,63 @@ test "two sisters may correct a memory, once each, and in the same words" {
   expect gathered([wig, kite, "ليلى: his hat|a cap"]) fails Problem.third_sister
   expect gathered([wig, "Mary Jane: {each("hat", "Papa")}|x"]) fails Problem.other_words
 }
+
+// The sisters who correct each memory, by their numbers, as in "02" for the first and the third.
+fn corrected_by(sisters: [Str; 3]) -> Corrections {
+  var corrections = Corrections()
+  for at, dispute in Dispute.all {
+    quote = Quote { dispute, head: "", words: "a", tail: "." }
+    for digit in sisters[at].bytes {
+      corrections.add(Correction {
+        typed: "",
+        sister: Sister.all[digit - '0'],
+        quote,
+        version: "b",
+      })
+    }
+  }
+
+  corrections
+}
+
+fn numbered(pairing: Pairing) -> List<Text> {
+  Dispute.all.map(
+    dispute => "{Int(pairing.pair(dispute).elder)}{Int(pairing.pair(dispute).younger)}"
+  )
+}
+
+test "a memory passes over an earlier pair that a later memory needs" {
+  expect numbered(corrected_by(["", "", ""]).pairing()) == ["01", "12", "02"]
+  expect numbered(corrected_by(["", "", "10"]).pairing()) == ["12", "02", "01"]
+  expect numbered(corrected_by(["", "0", "0"]).pairing()) == ["12", "01", "02"]
+  expect numbered(corrected_by(["1", "1", "2"]).pairing()) == ["01", "12", "02"]
+}
+
+test "a clash names the two sisters, or the one" {
+  expect corrected_by(["02", "", "20"]).pairing() fails Clash.two_memories(:outer_two)
+  expect corrected_by(["01", "1", "12"]).pairing() fails Clash.all_three(:middle)
+  expect corrected_by(["12", "12", "2"]).pairing() fails Clash.two_memories(:younger_two)
+}
+
+// Tries the pairs in rank for the first memory, and goes on to the next if the rest can't work.
+fn earliest_pairs(sisters: [Str], free: [Text]) -> List<Text>? {
+  first = sisters.first() else return []
+  for pair in free {
+    if not first.bytes.all(digit => pair.has(digit)) { continue }
+    if earliest_pairs(sisters[1..], free.filter(other => other != pair)) is some(rest) {
+      return [pair] + rest
+    }
+  }
+
+  none
+}
+
+test "whoever corrects what, the pairs are the earliest that work" {
+  choices = ["", "0", "1", "2", "01", "12", "02"]
+  sisters = [each(choices), each(choices), each(choices)]
+  corrections = corrected_by(sisters)
+  match earliest_pairs(sisters, ["01", "12", "02"]) {
+    some(pairs) => expect numbered(corrections.pairing()) == pairs
+    none => expect corrections.pairing() fails Clash(_)
+  }
+}
