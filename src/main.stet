@@ -6,6 +6,7 @@ import ./layout { Layout }
 import ./memory
 import ./preview
 import ./quibble
+import ./says { Correction, Corrections }
 import ./sheet
 import ./stock
 import ./story { Story }
@@ -16,6 +17,7 @@ import ./wax
 data Options {
   names: List<Text>,     // up to three sisters, eldest first
   memories: List<Text>,  // up to three that they dispute, such as "We met [a goat|two goats]."
+  says: List<Text>,      // one sister's correction, such as "Ama: a goat|two goats"
   agreed: Text?,         // the one that they all remember, such as "The water was warm."
   seed: u64?,            // the same number makes the same card again
   show: View = :sheet,   // the SVG to print, an SVG of six foldings, their words, or each sister's
@@ -27,6 +29,7 @@ data Options {
 Options is cli.Cli {
   names as "NAME",
   memories as "-m --memory SENTENCE",
+  says as "--says CORRECTION",
   agreed as "-a --agreed SENTENCE",
   seed as "-s --seed N",
   show as "--show",
@@ -80,6 +83,45 @@ fn read_agreed(typed: Text?) -> Text? {
   }
 }
 
+fn as_option(typed: Str) -> Text { "--says \"{typed}\"" }
+
+fn as_options(corrections: [Correction]) -> Text {
+  corrections.map(correction => as_option(correction.typed)).join(" and ")
+}
+
+fn read_says(options: Options) -> Corrections {
+  var corrections = Corrections()
+  for text in options.says {
+    corrections.add(says.parse(text, options.names, options.memories)) catch e {
+      message = match e {
+        says.Problem(problem) => problem.message
+        memory.Problem(problem) => problem.message
+      }
+
+      fail Refusal { message: "{as_option(text)} {message}" }
+    }
+  }
+
+  corrections
+}
+
+fn correct(story: Story, corrections: Corrections) -> Story {
+  corrections.apply(story) catch e {
+    message = match e {
+      says.Clash(:two_memories(pair)) =>
+        "{story.name(pair.elder)} and {story.name(pair.younger)} both correct two memories, "
+          + "but each pair of sisters disputes only one"
+      says.Clash(:all_three(sister)) =>
+        "{story.name(sister)} corrects all three memories, but each sister disputes only two"
+      says.SameVersion { dispute } =>
+        "memory {Int(dispute) + 1} gives both sisters the same version, "
+          + "with {as_options(corrections.of(dispute))}"
+    }
+
+    fail Refusal { message }
+  }
+}
+
 fn lay_out(take story: Story) -> Layout {
   Layout(story) catch too_long {
     message = match too_long {
@@ -113,7 +155,8 @@ fn make(options: Options, seed: u64) -> Text {
     agreed: read_agreed(options.agreed),
   }
 
-  card = lay_out(stock.complete(given, edit rng))
+  // The story is invented in full and then corrected, so --says changes nothing that a seed picks.
+  card = lay_out(correct(stock.complete(given, edit rng), read_says(options)))
   if not card.story.tells_six_holidays() {
     fail Refusal { message: "two folding orders would tell the same holiday" }
   }

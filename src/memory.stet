@@ -166,7 +166,7 @@ fn space_after(choice: Str, suffix: Str) -> Str {
 
 // Whatever touches the brackets, such as a comma, becomes part of each version, so that it isn't
 // left on a patch by itself.
-fn assemble(head: Str, choices: [Str; 3], tail: Str, is_padded: Bool) -> Memory {
+pub fn assemble(head: Str, choices: [Str; 3], tail: Str, is_padded: Bool = false) -> Memory {
   (before, prefix) = unicode.split_suffix_where(head, char => char != ' ')
   (suffix, after) = unicode.split_prefix_where(tail, char => char != ' ')
   versions = choices.map(choice => {

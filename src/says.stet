@@ -1,7 +1,8 @@
 // What a sister says that she remembers, as in "Abena: the ferry|a raft".
 import ./folding { Dispute, Pair, Pairing, Sister }
-import ./memory { reading_key }
+import ./memory { Memory, reading_key }
 import ./search
+import ./story { Story }
 
 pub table Problem | message: Str {
   bad_form        | "needs a name, a colon and two parts with | between, as in Ama: a goat|two goats"
@@ -107,4 +108,35 @@ pub fn Corrections.pairing(self) -> Pairing {
 
   folding.pairings.first_where(pairing => @allows(pairing))
     else panic("only those two clashes rule out every pairing")
+}
+
+// A sister who says nothing keeps the story's version.
+fn Corrections.version(self, sister: Sister, quote: Quote) -> Text {
+  @of(quote.dispute).first_where(correction => correction.sister == sister)?.version
+    else quote.words
+}
+
+// The two sisters of this memory would tell it alike.
+pub data SameVersion { dispute: Dispute }
+
+fn Corrections.memory(self, story: Story, dispute: Dispute, pair: Pair) -> Memory {
+  quote = @of(dispute).first()?.quote else return story.memory(dispute)
+  elder = @version(pair.elder, quote)
+  younger = @version(pair.younger, quote)
+  memory.assemble(quote.head, [quote.words, elder, younger], quote.tail) catch problem {
+    if problem is not :no_disagreement { panic("each version has been checked by itself") }
+    fail SameVersion { dispute }
+  }
+}
+
+// Pairs the sisters, and gives each corrected memory their versions.
+pub fn Corrections.apply(self, story: Story) -> Story {
+  pairing = @pairing()
+  memories = [
+    @memory(story, :opening, pairing.opening),
+    @memory(story, :turning, pairing.turning),
+    @memory(story, :closing, pairing.closing),
+  ]
+
+  Story { ..story, memories, pairing }
 }
