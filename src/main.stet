@@ -2,10 +2,12 @@ import cli
 import io
 import random
 import system
+import ./folding { Dispute }
 import ./layout { Layout }
 import ./memory
 import ./preview
 import ./quibble
+import ./rows
 import ./says { Correction, Corrections }
 import ./sheet
 import ./stock
@@ -85,8 +87,10 @@ fn read_agreed(typed: Text?) -> Text? {
 
 fn as_option(typed: Str) -> Text { "--says \"{typed}\"" }
 
-fn as_options(corrections: [Correction]) -> Text {
-  corrections.map(correction => as_option(correction.typed)).join(" and ")
+// Ends a refusal that's about the card, with any --says that had a part in it.
+fn blaming(corrections: [Correction]) -> Text {
+  if corrections.is_empty() { return "" }
+  ", with " + corrections.map(correction => as_option(correction.typed)).join(" and ")
 }
 
 fn read_says(options: Options) -> Corrections {
@@ -114,21 +118,35 @@ fn correct(story: Story, corrections: Corrections) -> Story {
       says.Clash(:all_three(sister)) =>
         "{story.name(sister)} corrects all three memories, but each sister disputes only two"
       says.SameVersion { dispute } =>
-        "memory {Int(dispute) + 1} gives both sisters the same version, "
-          + "with {as_options(corrections.of(dispute))}"
+        "memory {Int(dispute) + 1} gives both sisters the same version"
+          + blaming(corrections.of(dispute))
     }
 
     fail Refusal { message }
   }
 }
 
-fn lay_out(take story: Story) -> Layout {
+// The corrections whose quoted words or version can't fit on a row.
+fn too_wide_corrections(
+  story: Story,
+  dispute: Dispute,
+  corrections: Corrections,
+) -> List<Correction> {
+  corrections.of(dispute).filter(correction => {
+    rows.is_version_too_wide(story.detail(dispute, :story))
+      or rows.is_version_too_wide(story.detail(dispute, :sister(correction.sister)))
+  })
+}
+
+fn lay_out(story: Story, corrections: Corrections) -> Layout {
   Layout(story) catch too_long {
     message = match too_long {
       :memories => "the memories are too long for the card, which holds about 300 letters"
+        + blaming(corrections.all)
       :row(dispute) =>
         "memory {Int(dispute) + 1} has a version or a word that's too long for one row, "
           + "which holds about 60 letters"
+          + blaming(too_wide_corrections(story, dispute, corrections))
       :agreed => "--agreed is too long for its small window, which holds about 60 letters"
       :name(name) => "the name {name} is too long for its flap, which holds about 35 letters"
     }
@@ -155,10 +173,14 @@ fn make(options: Options, seed: u64) -> Text {
     agreed: read_agreed(options.agreed),
   }
 
+  corrections = read_says(options)
+
   // The story is invented in full and then corrected, so --says changes nothing that a seed picks.
-  card = lay_out(correct(stock.complete(given, edit rng), read_says(options)))
+  card = lay_out(correct(stock.complete(given, edit rng), corrections), corrections)
   if not card.story.tells_six_holidays() {
-    fail Refusal { message: "two folding orders would tell the same holiday" }
+    fail Refusal {
+      message: "two folding orders would tell the same holiday" + blaming(corrections.all),
+    }
   }
 
   match options.show {

@@ -713,3 +713,39 @@ test "two sisters can't tell a memory alike, even if one says nothing" with scen
       == refusal("{same} --says \"Abena: hat|Wig\" and --says \"Efua: hat|wig\"")
   })
 }
+
+fn blamed_on(refused: CommandResult, typed: Str) -> CommandResult {
+  CommandResult { ..refused, stderr: "{refused.stderr.trim()}, with --says \"{typed}\"\n" }
+}
+
+test "a --says is quoted if its own words are too wide for a row" with scenarios {
+  man = "a very old man who was selling coconuts from the back of a rusty old bicycle"
+  with_tool(() => {
+    expect with_says([gozo, lost_hat], ["Ama: hat|wig", "Efua: hat|{man}", "Ama: Gozo|Malta"])
+      == blamed_on(too_wide(2), "Efua: hat|{man}")
+    expect with_says(["We saw {man}."], ["Ama: {man}|nobody"])
+      == blamed_on(too_wide(1), "Ama: {man}|nobody")
+    expect with_says(["We saw {"sand".repeat(30)}."], ["Ama: saw|ate"]) == too_wide(1)
+  })
+}
+
+test "a corrected memory needs room for its versions, and none for an added sentence"
+    with scenarios {
+  long = "We " + "sang and ".repeat(10) + "sang"
+  memories = ["{long} [on|up].", "{long} [on|up].", "{long} along."]
+  full = refusal("the memories are too long for the card, which holds about 300 letters")
+  wordy = "Ama: along|along with everybody who had come down to the shore"
+  with_tool(() => {
+    expect with_says(memories, []) == full
+    expect with_says(memories, ["Ama: along|up"]).exit_code == 0
+    expect with_says(memories, [wordy]) == blamed_on(full, wordy)
+  })
+}
+
+test "a --says that makes two orders read the same is refused" with scenarios {
+  typed = "Efua: swam.|swam. We sang."
+  with_tool(() => {
+    expect with_says(["We swam.", "[We ate.|We sang. We ate.]"], [typed])
+      == blamed_on(refusal("two folding orders would tell the same holiday"), typed)
+  })
+}

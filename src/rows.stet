@@ -180,11 +180,16 @@ fn place(rows: [List<Strip>], size: Size) -> Rows? {
   Rows { size, patches }
 }
 
+pub fn is_version_too_wide(version: Str) -> Bool {
+  detail_font(lettering.smallest_size).width(version) + 2 * side_padding > area.width()
+}
+
 // Neither a detail nor a word is ever broken, so each has to fit on a row in the smallest type.
 pub fn is_too_wide(story: Story, dispute: Dispute) -> Bool {
   size = lettering.smallest_size
   memory = story.memory(dispute)
-  detail_strip(story, dispute, size).width > area.width()
+  versions = memory.versions
+  [versions.original, versions.elder, versions.younger].any(version => is_version_too_wide(version))
     or "{memory.before} {memory.after}".words()
       .any(word => linking_strip(word, size).width > area.width())
 }
