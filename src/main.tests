@@ -749,3 +749,25 @@ test "a --says that makes two orders read the same is refused" with scenarios {
       == blamed_on(refusal("two folding orders would tell the same holiday"), typed)
   })
 }
+
+test "a --says changes nothing that the seed invents" (seed: u32) with scenarios {
+  // The seed's picks depend on whether a memory has a known thing, and an invented memory never
+  // repeats the detail of one that was given.
+  (remembered, words) = each(
+    ("It rained all week.", "all week"),
+    (`Dad said, "Bring the map!"`, "the map"),
+    ("We were chased by a crab.", "chased"),
+    ("We saw a turtle.", "a turtle"),
+  )
+
+  options = "--seed {seed} --show tellings Ama -m {one_argument(remembered)}"
+  with_tool(() => {
+    plain = run_command(options).stdout.lines().map(line => "{line}")
+    said = run_command("{options} --says 'Ama: {words}|Gozo'").stdout.lines().map(line => "{line}")
+
+    // Ama lies highest in the last order, so the first memory is her version.
+    invented =
+      said[16].strip_prefix("  {remembered.replace(words, "Gozo")} ") else panic("{said[16]}")
+    expect said[15] == plain[15] and plain[16].ends_with(invented)
+  })
+}

@@ -1,4 +1,5 @@
 """The cards that the scripts try, and how to have the built program make one."""
+import itertools
 import os
 import random
 import subprocess
@@ -46,8 +47,11 @@ LONG_NAMES = (
     *("María de los Ángeles Fernández de la Vega", "Alexandra Wilhelmina Featherstonehaugh"),
 )
 
-# A card whose every word is known. Each memory is (before, versions, after).
-Typed = namedtuple("Typed", "arguments names memories agreed")
+PAIRS = [(0, 1), (1, 2), (0, 2)]
+
+# A card whose every word is known. Each memory is (before, versions, after), and has its pair of
+# sisters. `said` has each --says as (name, version).
+Typed = namedtuple("Typed", "arguments names memories agreed pairs said", defaults=(PAIRS, []))
 
 WORDS = "I Wonderful Jam A Wobbly MULE R&R 3rd Élise’s <Pier> 海 (Again)".split()
 
@@ -75,7 +79,44 @@ def typed_card(seed):
 
 TYPED = [typed_card(seed) for seed in range(20)]
 
-ALL = [*INVENTED, ODD_LETTERS, FULLEST, LONG_NAMES, *(card.arguments for card in TYPED)]
+
+def said_card(seed, pairs, is_all_said):
+    """A card whose --says leave just these pairs.
+
+    Either all six versions are said, or else one sister corrects the second memory alone, and the
+    third has brackets.
+    """
+    names = ["Ama", "Mary Jane", "Efua"]
+    longer = " and all of our bags" * (seed % 3)
+    memories = [
+        ("We took ", ["the ferry", "a canoe", "a raft"], f"{longer} to Gozo."),
+        (f"Papa lost{longer} ", ["his hat", "his teeth", "his temper"], "!"),
+        ("", ["Rain", "Snow", "A coconut"], " fell all week."),
+    ]
+    speakers = list(pairs)
+    if not is_all_said:
+        speakers[1:] = [set(pairs[1]) & set(pairs[0]), []]
+    options, said = [], []
+    for (before, versions, after), pair, speaking in zip(memories, pairs, speakers):
+        detail = versions[0] if speaking else f"[{'|'.join(versions)}]"
+        options.append(f"--memory={before}{detail}{after}")
+        for at, sister in enumerate(pair, start=1):
+            if sister in speaking:
+                options.append(f"--says={names[sister]}: {versions[0]}|{versions[at]}")
+                said.append((names[sister], versions[at]))
+            elif speaking:
+                versions[at] = versions[0]
+    agreed = "The water was warm."
+    arguments = ("-s", str(seed), *names, *options, "-a", agreed)
+    return Typed(arguments, names, memories, agreed, pairs, said)
+
+
+SAID = [
+    said_card(seed, *choice)
+    for seed, choice in enumerate(itertools.product(itertools.permutations(PAIRS), (True, False)))
+]
+
+ALL = [*INVENTED, ODD_LETTERS, FULLEST, LONG_NAMES, *(card.arguments for card in TYPED + SAID)]
 
 
 def try_all(check):

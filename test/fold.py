@@ -150,7 +150,7 @@ def name_on(flap):
 
 
 def check(*arguments):
-    """Returns what the story arm says by itself, and what the card says in each folding order."""
+    """Returns what the story arm says, what the card says in each order, and each flap's words."""
     sheet = Picture(cards.run(*arguments))
     page = sheet.root
     ends = [end for line in page.findall("{*}path[@class='fold']") for end in points(line)]
@@ -174,13 +174,14 @@ def check(*arguments):
     # The sun is beside its lead-in, so its first line may be the higher of the two.
     first, certain = read([story])[0].split(" And this much is certain:")
     assert (first + certain).endswith(" " + agreed), (first, certain)
-    return (first + certain).removesuffix(" " + agreed), told
+    own = {name_on(flap): [words.text for words in flap.words] for flap in flaps}
+    return (first + certain).removesuffix(" " + agreed), told, own
 
 
 def holiday(card, order):
     """What README.md says that the memories read, with these sisters folded over the story."""
     sentences = []
-    for (before, versions, after), pair in zip(card.memories, [(0, 1), (1, 2), (0, 2)]):
+    for (before, versions, after), pair in zip(card.memories, card.pairs):
         version = versions[0]
         for name in order:
             if name == card.names[pair[0]]:
@@ -195,8 +196,11 @@ for arguments in [*cards.INVENTED, cards.ODD_LETTERS, cards.FULLEST, cards.LONG_
     check(*arguments)
 
 # The story arm has the story's versions, and each order has those of the sisters who lie higher.
-for card in cards.TYPED:
-    story, told = check(*card.arguments)
+# What a sister says is printed on her own flap.
+for card in cards.TYPED + cards.SAID:
+    story, told, own = check(*card.arguments)
+    for name, version in card.said:
+        assert version in (text.rstrip("!") for text in own[name]), (name, version, own)
     assert story == holiday(card, []), story
     for order in itertools.permutations(card.names):
         expected = f"{holiday(card, order)} {order[-1]} gets the last word: {card.agreed}"
@@ -218,12 +222,20 @@ EVERYDAY = [
 ]
 for seed in range(len(EVERYDAY)):
     memories = (EVERYDAY * 2)[seed : seed + 3]
-    story, told = check("-s", str(seed), *(f"--memory={memory}" for memory in memories))
+    story, told, _ = check("-s", str(seed), *(f"--memory={memory}" for memory in memories))
     for reading in [story, *told.values()]:
         assert re.match(" .*".join(map(re.escape, memories)) + " ", reading), reading
 
 # Nearly the longest argument that a system will pass is refused, and promptly.
 for option in ("--", "-m", "-a"):
     command = [os.environ["PROGRAM"], option, "ab " * 40_000 + "c."]
+    refused = subprocess.run(command, capture_output=True, timeout=30)
+    assert refused.returncode == 2 and not refused.stdout, refused.returncode
+
+# So is a --says that long, whether its words are found everywhere, nearly everywhere or once.
+memory = "a " * 65_000 + "b."
+half = "a " * 32_000
+for says in (f"{half}|c", f"{half}c|d", f"{half}b|c", f"b|{half}{half}"):
+    command = [os.environ["PROGRAM"], "Ama", "-m", memory, "--says", f"Ama: {says}"]
     refused = subprocess.run(command, capture_output=True, timeout=30)
     assert refused.returncode == 2 and not refused.stdout, refused.returncode

@@ -133,7 +133,7 @@ def check(*arguments):
 cards.try_all(check)
 
 # A seed picks the same cloths whatever the words are.
-for card in cards.TYPED[:5]:
+for card in cards.TYPED[:5] + cards.SAID[-2:]:
     assert check(*card.arguments) == check(*card.arguments[:2]), card.arguments
 
 # The sheet says that its seed will bring back the same patterns, so each sister has to keep hers.
