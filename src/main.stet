@@ -94,6 +94,10 @@ fn blaming(corrections: [Correction]) -> Text {
 }
 
 fn read_says(options: Options) -> Corrections {
+  claim if succeeds {
+    every text in options.says { not says.has_right_to_left_words(text) }
+  }
+
   var corrections = Corrections()
   for text in options.says {
     corrections.add(says.parse(text, options.names, options.memories)) catch e {
@@ -162,6 +166,9 @@ fn make(options: Options, seed: u64) -> Text {
   }
 
   claim if succeeds and options.agreed is some(text) { not memory.has_right_to_left_letter(text) }
+  claim if succeeds {
+    every text in options.says { not says.has_right_to_left_words(text) }
+  }
 
   var rng = random.new(seed)
 

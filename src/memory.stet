@@ -166,20 +166,31 @@ fn space_after(choice: Str, suffix: Str) -> Str {
 
 // Whatever touches the brackets, such as a comma, becomes part of each version, so that it isn't
 // left on a patch by itself.
+pub fn on_patch(head: Str, choice: Str, tail: Str) -> Text {
+  (before, prefix) = unicode.split_suffix_where(head, char => char != ' ')
+  (suffix, _) = unicode.split_prefix_where(tail, char => char != ' ')
+  left = space_before(prefix, choice)
+  right = space_after(choice, suffix)
+  version = "{prefix}{left}{choice.trim()}{right}{suffix}"
+  if before.is_empty() { capitalized(version) } else { version }
+}
+
+// The choices are the story's, the elder sister's and the younger's.
 pub fn assemble(head: Str, choices: [Str; 3], tail: Str, is_padded: Bool = false) -> Memory {
+  claim if succeeds {
+    result.versions.original == on_patch(head, choices[0], tail)
+      and result.versions.elder == on_patch(head, choices[1], tail)
+      and result.versions.younger == on_patch(head, choices[2], tail)
+  }
+
   (before, prefix) = unicode.split_suffix_where(head, char => char != ' ')
   (suffix, after) = unicode.split_prefix_where(tail, char => char != ' ')
-  versions = choices.map(choice => {
-    left = space_before(prefix, choice)
-    right = space_after(choice, suffix)
-    if is_padded and (left != "" or right != "") { fail Problem.unclear_spaces }
-    version = "{prefix}{left}{choice.trim()}{right}{suffix}"
-    if before.is_empty() { capitalized(version) } else { version }
-  })
-
-  original = versions[0]
-  elder = versions[1]
-  younger = versions[2]
+  keeps_a_space =
+    choices.any(choice => space_before(prefix, choice) != "" or space_after(choice, suffix) != "")
+  if is_padded and keeps_a_space { fail Problem.unclear_spaces }
+  original = on_patch(head, choices[0], tail)
+  elder = on_patch(head, choices[1], tail)
+  younger = on_patch(head, choices[2], tail)
   if reading_key(elder) == reading_key(younger) { fail Problem.no_disagreement }
   memory = Memory {
     before: capitalized(before.trim()),
@@ -187,6 +198,6 @@ pub fn assemble(head: Str, choices: [Str; 3], tail: Str, is_padded: Bool = false
     after: after.trim(),
   }
 
-  for version in versions { _ = split_ending(memory.sentence_with(version)) }
+  for version in [original, elder, younger] { _ = split_ending(memory.sentence_with(version)) }
   memory
 }

@@ -1,5 +1,5 @@
 // What a sister says that she remembers, as in "Abena: the ferry|a raft".
-import ./folding { Dispute, Pair, Pairing, Sister }
+import ./folding { Dispute, Order, Pair, Pairing, Sister }
 import ./memory { Memory, reading_key }
 import ./search
 import ./story { Story }
@@ -48,8 +48,15 @@ fn find_quote(words: Str, memories: [Text]) -> Quote {
   found else fail Problem.not_found
 }
 
+// The name before the colon may be in any script.
+pub spec fn has_right_to_left_words(typed: Str) -> Bool {
+  typed.cut(':').1 is some(rest) and memory.has_right_to_left_letter(rest)
+}
+
 // `names` and `memories` are the ones that the user typed, which have already been accepted.
 pub fn parse(typed: Str, names: [Text], memories: [Text]) -> Correction {
+  claim if succeeds { not has_right_to_left_words(typed) }
+
   (name, some(rest)) = typed.cut(':') else fail Problem.bad_form
   memory.check_direction(rest)
   if rest.has('[') or rest.has(']') { fail Problem.has_bracket }
@@ -64,6 +71,14 @@ pub fn parse(typed: Str, names: [Text], memories: [Text]) -> Correction {
 }
 
 pub type Corrections { pub readonly all: List<Correction> = [] }
+  // Those who correct one memory quote the same words, and have one version each.
+  claim every one in @all {
+    every other in @all {
+      if one.quote.dispute == other.quote.dispute {
+        one.quote == other.quote and (one.sister != other.sister or one.version == other.version)
+      }
+    }
+  }
 
 pub fn Corrections.new() -> Corrections { Corrections {} }
 
@@ -73,6 +88,8 @@ pub fn Corrections.of(self, dispute: Dispute) -> List<Correction> {
 
 // One or two sisters may correct a memory, once each, and both have to quote the same words.
 pub fn Corrections.add(edit self, take correction: Correction) {
+  claim @all == if succeeds { old @all + [old correction] } else { old @all }
+
   earlier = @of(correction.quote.dispute)
   if earlier.any(other => other.sister == correction.sister) { fail Problem.second_time }
   if earlier.size >= 2 { fail Problem.third_sister }
@@ -94,6 +111,15 @@ pub type Clash = two_memories(Pair) | all_three(Sister)
 
 // Gives the first memory the earliest pair that lets the rest work, and then the second.
 pub fn Corrections.pairing(self) -> Pairing {
+  // The sisters are refused only if no pairing would do, and get the earliest that does.
+  claim if succeeds { @allows(result) }
+  claim every other: Pairing {
+    if @allows(other) {
+      succeeds
+        and (Int(result.opening), Int(result.turning)) <= (Int(other.opening), Int(other.turning))
+    }
+  }
+
   for pair in Pair.all {
     shared = Dispute.all.count(dispute => {
       @is_correcting(pair.elder, dispute) and @is_correcting(pair.younger, dispute)
@@ -129,8 +155,31 @@ fn Corrections.memory(self, story: Story, dispute: Dispute, pair: Pair) -> Memor
   }
 }
 
+spec fn shows(story: Story, order: Order, correction: Correction) -> Bool {
+  Quote { dispute, head, tail, .. } = correction.quote
+  voice = order.voice_at(:detail(dispute), story.pairing)
+  voice == :sister(correction.sister)
+    and story.detail(dispute, voice) == memory.on_patch(head, correction.version, tail)
+}
+
 // Pairs the sisters, and gives each corrected memory their versions.
 pub fn Corrections.apply(self, story: Story) -> Story {
+  // Whenever a sister is folded last, the card shows each of her versions, on her own patch.
+  claim if succeeds {
+    every correction in @all {
+      every order: Order {
+        if order.last == correction.sister { shows(result, order, correction) }
+      }
+    }
+  }
+
+  // Nothing else changes, apart from who disputes the other memories.
+  claim if succeeds {
+    result.names == story.names and result.agreed == story.agreed and every dispute: Dispute {
+      if @of(dispute).is_empty() { result.memory(dispute) == story.memory(dispute) }
+    }
+  }
+
   pairing = @pairing()
   memories = [
     @memory(story, :opening, pairing.opening),
