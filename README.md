@@ -19,9 +19,11 @@ the two lies higher wins. One round window passes through all three, to the thin
       -m "Papa lost his hat." \
       --agreed "The water was so warm."
 
+    tmp/main Ama Efua Abena -m "We took the ferry to Gozo." --show sisters \
+      --says "Abena: the ferry|a raft" --says "Ama: the ferry|a canoe"
+
     tmp/main --seed 5 --show folded -o preview.svg
     tmp/main --seed 5 --show tellings
-    tmp/main --seed 5 --show sisters
 
 Give up to three names, up to three memories and one `--agreed` sentence. It invents the rest.
 
@@ -33,9 +35,10 @@ Give up to three names, up to three memories and one `--agreed` sentence. It inv
 - A memory is a whole sentence, with its full stop. In its brackets go the story's version of a
   detail, and then two sisters' corrections. With only one correction, the elder of the two sides
   with the story.
-- Without brackets, the sisters correct a thing that they know, such as "the ferry" or "a goat", or
-  else keep your memory whole and dispute a separate sentence after it. The memory's place picks
-  that sentence, whatever the seed, and its versions are the story's, the elder's and the younger's:
+- Without brackets or a `--says`, the sisters correct a thing that they know, such as "the ferry" or
+  "a goat", or else keep your memory whole and dispute a separate sentence after it. The memory's
+  place picks that sentence, whatever the seed, and its versions are the story's, the elder's and
+  the younger's:
   1. `We [smiled|cheered|sulked].`
   2. `It was [fine|wonderful|dreadful].`
   3. `We still [talk|laugh|argue] about it.`
@@ -43,9 +46,9 @@ Give up to three names, up to three memories and one `--agreed` sentence. It inv
   So the story reads "It rained all week. We smiled.", and the tellings have "We cheered." or "We
   sulked." Your words only get their spaces tidied and a first capital. The added sentence takes room
   on the card, and what doesn't fit is refused.
-- A quotation mark anywhere in a memory stops the corrections, so that nobody is misquoted. That's
+- A quotation mark anywhere in a memory stops those corrections, so that nobody is misquoted. That's
   any of `" “ ” „ ‘ « »`, or a `'` with no letter or digit just before it.
-- Only brackets let you choose what's disputed, and they work inside a quotation too.
+- Brackets and `--says` let you choose what's disputed, and both work inside a quotation too.
 - `--show folded` draws the card in all six orders, and `--show tellings` prints their words.
 - `--show sisters` lists each sister's two memories as she tells them, and whom she's against in
   each, so that she can approve her words before you print.
@@ -55,14 +58,53 @@ Print the sheet landscape, on one side of A4 or Letter, without adding margins. 
 and its six windows, and lay it face down. Fold in the story, and then the sisters in any order. The
 card is 88 × 64 mm.
 
+## What a sister says
+
+`--says "Abena: the ferry|a raft"` puts Abena's raft on her own flap. Repeat it, in any order.
+
+- Before the first colon goes one of the names that you gave, in any case. Then come the story's
+  words, one `|`, and her version, with no square brackets.
+- The words have to be found exactly once in all your memories that have no brackets. Case is
+  ignored, and no letter or digit may touch either end, so `hat` isn't in `that`, but `Papa` is in
+  `Papa's`.
+- That memory then works as if you'd put brackets round those words. The story keeps your spelling,
+  and gets no added sentence and no correction of a known thing.
+- One or two sisters may correct a memory, once each, and both have to quote the same words. A
+  sister may repeat the story's words, to side with it. One who corrects alone is paired with a
+  sister who keeps the story's version. The two always have to differ.
+- It changes nothing that the seed picks.
+
+## Who disputes what
+
+The memories stay in your order, and each pair of sisters disputes exactly one. The pairs rank:
+
+1. the first and second sisters
+2. the second and third
+3. the first and third
+
+A memory's pair includes every sister who corrects it. Memory 1 gets the earliest pair that lets the
+rest work, and then memory 2 does. So without `--says`, the three memories get the three pairs in
+that order. In the example above, Ama and Abena take the ferry, which leaves memory 2 to Ama and
+Efua, and memory 3 to Efua and Abena.
+
+A memory that no `--says` corrects gives its elder's and younger's versions to the elder and younger
+of the pair that it gets. It's refused if the same two sisters correct two memories, or if one
+corrects all three.
+
 ## What's proved
 
-No card is made if a memory or `--agreed`, as you typed it, has a right-to-left letter. Which letters
-those are, and what the refusal says, are only tested.
+No card is made if a memory, `--agreed` or what follows the name in a `--says`, as you typed it, has
+a right-to-left letter. Which letters those are, and what the refusal says, are only tested.
 
-The others are about the card's plan, from the point where the memories have been read. The rest of
-reading what you type, and drawing the plan as SVG, are only tested.
+The others are about the card's plan, from the point where the memories and each `--says` have been
+read, and hold however the sisters are paired. The rest of reading what you type, including finding
+a sister's words, and drawing the plan as SVG, are only tested.
 
+- Whenever a sister is folded last, the card shows every version that `--says` gave her, on her own
+  patch. Giving a version its capital and the punctuation that touches it is only tested.
+- A memory's pair includes every sister who corrects it. If any pairing does that, the sisters get
+  the earliest.
+- Correcting a story leaves its names, its agreed sentence and its other memories as they were.
 - The story has its own version of each detail, and the folded card has that of the higher of the
   two sisters who dispute it.
 - Any two folding orders differ in at least one of the three memories. This rests on the two
@@ -93,13 +135,14 @@ These say nothing of a card that's refused. That ordinary words are accepted is 
 
 ## What's only tested
 
-The scripts in test/ run the built program on 48 cards: invented ones, ones from known words, and
-the fullest. They see its SVG through test/picture.py, a small model of what's painted over what,
-which takes each line of words as a box. Only test/paper.py and test/widths.py use a browser.
+The scripts in test/ run the built program on 60 cards: invented ones, ones from known words, two
+with `--says` in each of the six pairings, and the fullest. They see its SVG through
+test/picture.py, a small model of what's painted over what, which takes each line of words as a box.
+Only test/paper.py and test/widths.py use a browser.
 
 - test/fold.py cuts out each sheet and folds it in all six orders. The cross stays in one piece, the
   words are upright and show whole even if a fold is 0.6 mm out, and each order reads as
-  `--show tellings` says. On 20 of the cards, the story arm and every order are also compared with
+  `--show tellings` says. On 32 of the cards, the story arm and every order are also compared with
   what was typed.
 - test/look.py looks at each sheet. No word is covered, cut, too small or off its patch, and each
   has a contrast of at least 4.5 to 1 with its ground. The lines to cut and fold along can be seen.
@@ -116,13 +159,15 @@ which takes each line of words as a box. Only test/paper.py and test/widths.py u
 - Each printable ASCII character, in both faces, is measured as wide as it is in Liberation Serif,
   which has the widths of Times, and the SVG names only such fonts. Other characters' widths are
   estimates, and aren't compared with real type.
-- Unless the sisters correct a known thing in it, a memory without brackets appears word for word,
-  on the story arm and in all six tellings. One with a quotation mark always does.
+- Unless the sisters correct a known thing in it, a memory without brackets or a `--says` appears
+  word for word, on the story arm and in all six tellings. One with a quotation mark always does.
+- A memory that a `--says` corrects makes the card that brackets would.
+- What `--show sisters` prints, and which names or `--says` a refusal gives.
 - A sentence is refused for any right-to-left letter in Unicode 17, and for no other letter.
 - The first capital changes one letter at most.
 - A correction doesn't make one thing several in 125 sample sentences that need just one. The
   program doesn't parse English, so read `--show tellings` before you print.
-- A seed picks the same cloths whatever the words are.
+- A seed picks the same cloths whatever the words are, and `--says` changes nothing that it invents.
 - Invented memories begin and end as sentences. Their grammar was checked by reading them.
 
 No card has been folded on real paper yet.
