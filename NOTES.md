@@ -1,5 +1,9 @@
 # Notes
 
+## Open question
+- May two sisters choose colours of one family, such as blue and green, or even the same colour? The
+  ticket for `--wears` doesn't say, so rule 6 stands, and they're refused.
+
 ## Rules that must always hold
 1. However the sisters are paired, the six folding orders tell six different holidays, and each pair
    disagrees about exactly one detail.
@@ -9,7 +13,8 @@
 4. No cut leaves a piece falling out, or cuts through a word. A window's scrap doesn't count.
 5. Every telling reads as whole sentences, and none of my words is lost or runs off its patch. I
    answer for the grammar of what I type, and the program answers for what it adds.
-6. Each sister has a pattern and colours of her own.
+6. Each sister has a pattern and colours of her own. No two wear colours of one family: red and
+   pink; yellow and orange; or blue, teal and green.
 7. Unless a `--says` or the sisters' correction of a known thing changes it, a memory without
    brackets appears word for word, on the story arm and in all six tellings. They correct no known
    thing in a memory with a quotation mark or a `--says`.
@@ -19,6 +24,9 @@
     own patch.
 11. Adding `--says` changes nothing that the seed picks: the cloths, and the invented names, memories
     and agreed sentence.
+12. On every card that's made, a sister who chose a colour wears it.
+13. `--wears` changes no word, motif or cut on the card.
+14. `--show cloths` names the cloths that the sheet and the preview really have.
 
 ## Other rules
 - Each memory in turn gets the earliest pair that includes all who correct it and lets the rest
@@ -28,7 +36,7 @@
 - The words of a `--says` are looked for in what I typed, and not in added or invented sentences.
   Finds that overlap count separately, so `ha ha` is twice in `ha ha ha`. `ß` matches `SS`, but an
   accent has to match, and `'` isn't `’`.
-- A name with a colon in it can't be used in `--says`.
+- A name with a colon in it can't be used in `--says` or `--wears`.
 - If the whole card is too full, or two orders would read the same, the refusal quotes every `--says`.
 - A known thing is corrected only at the end of a memory or before a word such as "to" or "on", and
   not in a memory with a word such as "was" or "it". Nor is it made plural if another word may agree
@@ -60,4 +68,6 @@
 - The preview's captions don't wrap. They shrink, to 1.5 mm with three of the longest names.
 - The sheet asks a browser to print it landscape, with no margins but its own.
 - A seed picks the same cloths whatever the words are.
+- Each `--wears` is read before their colours are compared, so a wrong or repeated one is refused
+  before two of one family are.
 - It exits with 2 if it refuses the command line, and with 1 if it can't write. `-o` replaces a file.
