@@ -2,7 +2,7 @@ import cli
 import io
 import random
 import system
-import ./folding { Dispute }
+import ./folding { Dispute, Sister }
 import ./layout { Layout }
 import ./memory
 import ./preview
@@ -12,7 +12,7 @@ import ./says { Correction, Corrections }
 import ./sheet
 import ./stock
 import ./story { Story }
-import ./wax
+import ./wax { Cloth }
 
 // Makes a folding card on which three sisters correct one holiday story.
 // It invents whatever you leave out.
@@ -22,7 +22,7 @@ data Options {
   says: List<Text>,      // one sister's correction, such as "Ama: a goat|two goats"
   agreed: Text?,         // the one that they all remember, such as "The water was warm."
   seed: u64?,            // the same number makes the same card again
-  show: View = :sheet,   // the SVG to print, an SVG of six foldings, their words, or each sister's
+  show: View = :sheet,   // the sheet, six foldings, their words, or each sister's words or cloth
   out: cli.File?,        // save it here, and don't print it
 }
   where names.size <= 3, "a card has only three sisters",
@@ -38,7 +38,7 @@ Options is cli.Cli {
   out as "-o --out FILE"
 }
 
-type View = sheet | folded | tellings | sisters
+type View = sheet | folded | tellings | sisters | cloths
 
 // A seed that the program chooses is short enough to type in again.
 const fresh_seeds = 1_000_000
@@ -159,6 +159,10 @@ fn lay_out(story: Story, corrections: Corrections) -> Layout {
   }
 }
 
+fn list_cloths(story: Story, cloths: [Cloth; 3]) -> Text {
+  Sister.all.map(sister => "{story.name(sister)}: {cloths[Int(sister)].description()}\n").join("")
+}
+
 fn make(options: Options, seed: u64) -> Text {
   // No card is made from a sentence that would read backward on it.
   claim if succeeds {
@@ -195,6 +199,7 @@ fn make(options: Options, seed: u64) -> Text {
     :folded => preview.draw(card, cloths)
     :tellings => card.story.all_tellings()
     :sisters => card.story.all_sisters()
+    :cloths => list_cloths(card.story, cloths)
   }
 }
 

@@ -506,7 +506,7 @@ test "each sister is shown her two memories, whole as she tells them" with scena
   })
 }
 
-test "the sisters' view refuses what the sheet does" with scenarios {
+test "the views of the sisters and their cloths refuse what the sheet does" with scenarios {
   long = "Very ".repeat(90) + "long."
   options = each(
     "Ama ama",
@@ -517,7 +517,7 @@ test "the sisters' view refuses what the sheet does" with scenarios {
   )
 
   with_tool(() => {
-    refused = run_command("-s 1 {options} --show sisters")
+    refused = run_command("-s 1 {options} --show {each("sisters", "cloths")}")
     expect refused.exit_code == 2 and refused == run_command("-s 1 {options}")
   })
 }
@@ -769,5 +769,18 @@ test "a --says changes nothing that the seed invents" (seed: u32) with scenarios
     invented =
       said[16].strip_prefix("  {remembered.replace(words, "Gozo")} ") else panic("{said[16]}")
     expect said[15] == plain[15] and plain[16].ends_with(invented)
+  })
+}
+
+fn wearing(ama: Str, efua: Str, abena: Str) -> CommandResult {
+  CommandResult { stdout: "Ama: {ama}\nEfua: {efua}\nAbena: {abena}\n" }
+}
+
+test "each sister's cloth is named, eldest first" with scenarios {
+  with_tool(() => {
+    expect run_command("--seed 5 --show cloths Ama Efua Abena")
+      == wearing("pink fans", "orange cowries", "teal leaves")
+    expect run_command("--seed 5 --show cloths Ama").stdout
+      == "Ama: pink fans\nAmara: orange cowries\nNia: teal leaves\n"
   })
 }

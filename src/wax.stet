@@ -10,15 +10,15 @@ import ./svg
 pub type Hue = red | gold | cool
 
 // `lettering` can be read on `ground`.
-pub table Palette | hue: Hue | ground: Str | dark: Str | bright: Str | accent: Str
-    | lettering: Str {
-  pepper   | :red  | "#cf1f2e" | "#24122e" | "#ffc61a" | "#0fa3a0" | "#fff"
-  sorrel   | :red  | "#c2126e" | "#2a0e3a" | "#ffb01f" | "#7cc943" | "#fff"
-  marigold | :gold | "#ffc20e" | "#1b1650" | "#e5322d" | "#1490c8" | "#1b1650"
-  mango    | :gold | "#ff9a14" | "#261238" | "#0b9b86" | "#ffe14d" | "#261238"
-  indigo   | :cool | "#1f47b8" | "#0d1038" | "#ff8a1c" | "#ffd92e" | "#fff"
-  lagoon   | :cool | "#047e7c" | "#10203a" | "#ffd21f" | "#f2517f" | "#fff"
-  palm     | :cool | "#187f34" | "#191433" | "#ff7f1f" | "#ffe23d" | "#fff"
+pub table Palette | everyday_name: Str | hue: Hue | ground: Str | dark: Str | bright: Str
+    | accent: Str | lettering: Str {
+  pepper   | "red"    | :red  | "#cf1f2e" | "#24122e" | "#ffc61a" | "#0fa3a0" | "#fff"
+  sorrel   | "pink"   | :red  | "#c2126e" | "#2a0e3a" | "#ffb01f" | "#7cc943" | "#fff"
+  marigold | "yellow" | :gold | "#ffc20e" | "#1b1650" | "#e5322d" | "#1490c8" | "#1b1650"
+  mango    | "orange" | :gold | "#ff9a14" | "#261238" | "#0b9b86" | "#ffe14d" | "#261238"
+  indigo   | "blue"   | :cool | "#1f47b8" | "#0d1038" | "#ff8a1c" | "#ffd92e" | "#fff"
+  lagoon   | "teal"   | :cool | "#047e7c" | "#10203a" | "#ffd21f" | "#f2517f" | "#fff"
+  palm     | "green"  | :cool | "#187f34" | "#191433" | "#ff7f1f" | "#ffe23d" | "#fff"
 }
 
 fn Palette.color(self, dye: Dye) -> Str {
@@ -32,6 +32,8 @@ fn Palette.color(self, dye: Dye) -> Str {
 
 // `seed` decides where the repeat starts, and where the wax cracks.
 pub data Cloth { motif: Motif, palette: Palette, seed: u64 }
+
+pub fn Cloth.description(self) -> Text { "{@palette.everyday_name} {@motif.name}" }
 
 // Removes one of the choices at random, and returns it.
 fn draw_from<T: Copy>(edit choices: List<T>, edit rng: Rng) -> T {
