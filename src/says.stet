@@ -48,6 +48,11 @@ fn find_quote(words: Str, memories: [Text]) -> Quote {
   found else fail Problem.not_found
 }
 
+// `names` are the ones that the user typed, so an invented sister is never found.
+pub fn find_sister(name: Str, names: [Text]) -> Sister? {
+  Sister.all[try names.find_where(given => reading_key(given) == reading_key(name))]
+}
+
 // The name before the colon may be in any script.
 pub spec fn has_right_to_left_words(typed: Str) -> Bool {
   typed.cut(':').1 is some(rest) and memory.has_right_to_left_letter(rest)
@@ -61,13 +66,12 @@ pub fn parse(typed: Str, names: [Text], memories: [Text]) -> Correction {
   memory.check_direction(rest)
   if rest.has('[') or rest.has(']') { fail Problem.has_bracket }
   [quoted, hers] = rest.split('|').list() else fail Problem.bad_form
-  index = names.find_where(given => reading_key(given) == reading_key(name))
-    else fail Problem.unknown_name
+  sister = find_sister(name, names) else fail Problem.unknown_name
   words = parse_part(quoted)
   version = parse_part(hers)
   quote = find_quote(words, memories)
   _ = memory.split_ending("{quote.head}{version}{quote.tail}") catch _ { fail Problem.lost_ending }
-  Correction { typed, sister: Sister.all[index], quote, version }
+  Correction { typed, sister, quote, version }
 }
 
 pub type Corrections { pub readonly all: List<Correction> = [] }
