@@ -2,7 +2,7 @@
 import unicode
 import ./folding { Sister }
 import ./says
-import ./wax { Palette }
+import ./wax { Cloth, Palette }
 
 pub type Problem = bad_form | unknown_name | unknown_color | second_time
 
@@ -39,4 +39,28 @@ fn Choices.palette(self, sister: Sister) -> Palette? {
 pub fn Choices.add(edit self, take choice: Choice) {
   if @palette(choice.sister) is not none { fail Problem.second_time }
   @all.push(choice)
+}
+
+// These two sisters wouldn't have colours of their own.
+pub data SameHue { earlier: Choice, later: Choice }
+
+// Dyes the cloths that the seed picked. A sister who takes another's hue hands her own palette
+// over, so the three hues still differ, and nothing more is drawn from the seed.
+pub fn Choices.apply(self, picked: [Cloth; 3]) -> [Cloth; 3] {
+  var cloths = picked
+  for at, choice in @all {
+    hue = choice.palette.hue
+    if @all[..at].first_where(other => other.palette.hue == hue) is some(earlier) {
+      fail SameHue { earlier, later: choice }
+    }
+
+    given_up = cloths[Int(choice.sister)].palette
+    if cloths.find_where(cloth => cloth.palette.hue == hue) is some(holder) {
+      cloths[holder].palette = given_up
+    }
+
+    cloths[Int(choice.sister)].palette = choice.palette
+  }
+
+  cloths
 }

@@ -1,3 +1,5 @@
+import random
+
 const names: List<Text> = ["Mary Jane", "Efua", "ليلى"]
 
 fn parsed(typed: Str) -> Choice { parse(typed, names) }
@@ -35,4 +37,40 @@ test "a sister chooses once, even if she'd choose the same again" {
   expect gathered(["Efua: red", "ليلى: blue"]).all == [parsed("Efua: red"), parsed("ليلى: blue")]
   again = each("Efua: red", "EFUA: yellow")
   expect gathered(["Efua: red", "ليلى: blue", again]) fails Problem.second_time
+}
+
+// What a sister who doesn't choose should wear: her own pick, or else the one whose hue is left.
+fn left_for(own: Palette, picks: [Palette], wishes: [Palette?]) -> Palette {
+  taken = wishes.filter_map(wish => wish?.hue)
+  if not taken.has(own.hue) { return own }
+  for at, pick in picks {
+    if wishes[at] is not none and not taken.has(pick.hue) { return pick }
+  }
+
+  panic("no hue is left")
+}
+
+test "whoever chooses what, in either order, only the palettes change" {
+  var rng = random.new(each(4, 5))
+  picked = wax.choose_three(edit rng)
+
+  // The eighth wish is to make no choice.
+  wishes = [Palette.all.get(each(0..8)), Palette.all.get(each(0..8)), Palette.all.get(each(0..8))]
+  all = Sister.all.filter_map(sister => {
+    Choice { typed: "", sister, palette: try wishes[Int(sister)] }
+  })
+
+  for choices in [Choices { all }, Choices { all: all.reversed() }] {
+    if Set.of(all.map(choice => choice.palette.hue)).size < all.size {
+      expect choices.apply(picked) fails SameHue { .. }
+      continue
+    }
+
+    cloths = choices.apply(picked)
+    expect Set.of(cloths.map(cloth => cloth.palette.hue)).size == 3
+    for at, own in picked {
+      palette = wishes[at] else left_for(own.palette, picked.map(cloth => cloth.palette), wishes)
+      expect cloths[at] == Cloth { ..own, palette }
+    }
+  }
 }
