@@ -13,6 +13,7 @@ import ./sheet
 import ./stock
 import ./story { Story }
 import ./wax { Cloth }
+import ./wears { Choices }
 
 // Makes a folding card on which three sisters correct one holiday story.
 // It invents whatever you leave out.
@@ -20,6 +21,7 @@ data Options {
   names: List<Text>,     // up to three sisters, eldest first
   memories: List<Text>,  // up to three that they dispute, such as "We met [a goat|two goats]."
   says: List<Text>,      // one sister's correction, such as "Ama: a goat|two goats"
+  wears: List<Text>,     // one sister's colour, such as "Ama: green"
   agreed: Text?,         // the one that they all remember, such as "The water was warm."
   seed: u64?,            // the same number makes the same card again
   show: View = :sheet,   // the sheet, six foldings, their words, or each sister's words or cloth
@@ -32,6 +34,7 @@ Options is cli.Cli {
   names as "NAME",
   memories as "-m --memory SENTENCE",
   says as "--says CORRECTION",
+  wears as "--wears CHOICE",
   agreed as "-a --agreed SENTENCE",
   seed as "-s --seed N",
   show as "--show",
@@ -85,12 +88,12 @@ fn read_agreed(typed: Text?) -> Text? {
   }
 }
 
-fn as_option(typed: Str) -> Text { "--says \"{typed}\"" }
+fn as_option(option: Str, typed: Str) -> Text { "{option} \"{typed}\"" }
 
 // Ends a refusal that's about the card, with any --says that had a part in it.
 fn blaming(corrections: [Correction]) -> Text {
   if corrections.is_empty() { return "" }
-  ", with " + corrections.map(correction => as_option(correction.typed)).join(" and ")
+  ", with " + corrections.map(correction => as_option("--says", correction.typed)).join(" and ")
 }
 
 fn read_says(options: Options) -> Corrections {
@@ -106,7 +109,7 @@ fn read_says(options: Options) -> Corrections {
         memory.Problem(problem) => problem.message
       }
 
-      fail Refusal { message: "{as_option(text)} {message}" }
+      fail Refusal { message: "{as_option("--says", text)} {message}" }
     }
   }
 
@@ -159,6 +162,27 @@ fn lay_out(story: Story, corrections: Corrections) -> Layout {
   }
 }
 
+fn read_wears(options: Options) -> Choices {
+  var choices = Choices()
+  for text in options.wears {
+    choices.add(wears.parse(text, options.names)) catch problem {
+      fail Refusal { message: "{as_option("--wears", text)} {problem.message()}" }
+    }
+  }
+
+  choices
+}
+
+fn dress(picked: [Cloth; 3], choices: Choices) -> [Cloth; 3] {
+  choices.apply(picked) catch clash {
+    fail Refusal {
+      message: "{as_option("--wears", clash.later.typed)} is too like "
+        + "{as_option("--wears", clash.earlier.typed)}: each sister has colours of her own, "
+        + "so only one can wear {clash.later.palette.hue.everyday_names().join(" or ")}",
+    }
+  }
+}
+
 fn list_cloths(story: Story, cloths: [Cloth; 3]) -> Text {
   Sister.all.map(sister => "{story.name(sister)}: {cloths[Int(sister)].description()}\n").join("")
 }
@@ -177,7 +201,7 @@ fn make(options: Options, seed: u64) -> Text {
   var rng = random.new(seed)
 
   // These are chosen first, so that a seed keeps its cloths when the words are changed.
-  cloths = wax.choose_three(edit rng)
+  picked = wax.choose_three(edit rng)
   given = stock.Given {
     names: read_names(options.names),
     memories: read_memories(options.memories, edit rng),
@@ -185,6 +209,7 @@ fn make(options: Options, seed: u64) -> Text {
   }
 
   corrections = read_says(options)
+  cloths = dress(picked, read_wears(options))
 
   // The story is invented in full and then corrected, so --says changes nothing that a seed picks.
   card = lay_out(correct(stock.complete(given, edit rng), corrections), corrections)

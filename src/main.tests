@@ -784,3 +784,93 @@ test "each sister's cloth is named, eldest first" with scenarios {
       == "Ama: pink fans\nAmara: orange cowries\nNia: teal leaves\n"
   })
 }
+
+fn with_wears(seed: u32, worn: [Str], options: Str = "--show cloths") -> CommandResult {
+  run_command("--seed {seed} Ama Efua Abena {repeated("--wears", worn)} {options}")
+}
+
+test "a sister keeps her motif, on the colour that she chose" with scenarios {
+  all_three = ["Abena: red", "Ama: blue", "Efua: orange"]
+  raft = "--show cloths -m '{gozo}' --says 'Abena: the ferry|a raft'"
+  with_tool(() => {
+    expect with_wears(5, ["Abena: green"]) == wearing("pink fans", "orange cowries", "green leaves")
+    expect with_wears(4, all_three) == wearing("blue cowries", "orange leaves", "red ripples")
+    expect with_wears(4, [" efua :  BLUE "], raft)
+      == wearing("pink cowries", "blue leaves", "yellow ripples")
+  })
+}
+
+test "a sister whose family of colours is taken gets the seed's pick that's left" with scenarios {
+  color = each("pink", "red")
+  with_tool(() => {
+    expect with_wears(5, ["Abena: {color}"])
+      == wearing("teal fans", "orange cowries", "{color} leaves")
+    expect with_wears(5, ["Abena: {color}", "Efua: blue"])
+      == wearing("orange fans", "blue cowries", "{color} leaves")
+  })
+}
+
+test "a --wears leaves the invented sisters and their memories" with scenarios {
+  stdout = """
+    Ama
+      against Amara: We crossed the lagoon on a raft.
+      against Nia: We stayed up until moonrise.
+
+    Amara
+      against Ama: We crossed the lagoon on tiptoe.
+      against Nia: We taught a parrot to say grace.
+
+    Nia
+      against Amara: We taught a parrot to tell lies.
+      against Ama: We stayed up until the cocks crowed.
+
+    """
+  with_tool(() => {
+    expect run_command("--seed 5 --show sisters Ama --wears 'Ama: red'") == CommandResult { stdout }
+  })
+}
+
+test "a --wears changes no word" (seed: u32, palette: wax.Palette) with scenarios {
+  options = "--seed {seed} --show tellings Ama -m 'We met a goat.'"
+  with_tool(() => {
+    expect run_command("{options} --wears 'Ama: {palette.everyday_name}'")
+      == CommandResult { stdout: run_command(options).stdout }
+  })
+}
+
+test "every view quotes the --wears that's at fault, and saves nothing" with scenarios {
+  seven = "red, pink, yellow, orange, blue, teal, green"
+  too_like = `is too like --wears "Abena: green": each sister has colours of her own, `
+    + "so only one can wear blue or teal or green"
+  (typed, message) = each(
+    ("Ama red", "needs a name, a colon and a colour, as in Ama: green"),
+    ("Esi: green", "doesn't begin with one of the names that you gave"),
+    ("Abena: purple", "needs one of these colours after its colon: {seven}"),
+    ("Abena: blue", "is her second choice of colour"),
+    ("Ama: green", too_like[..]),
+    ("Ama: teal", too_like[..]),
+  )
+
+  options = "--show {each(View.all).name} {each("", "-o card.svg")}"
+  with_tool(() => {
+    expect with_wears(5, ["Abena: green", typed], options)
+      == refusal("--wears \"{typed}\" {message}")
+    expect read_file("card.svg") is none
+  })
+}
+
+test "a wrong --wears is refused by itself, and before two that are too alike" with scenarios {
+  typed = each("Abena: purple", "Esi: green")
+  with_tool(() => {
+    refused = with_wears(5, [typed])
+    expect refused.exit_code == 2 and refused.stderr.contains(typed)
+    expect with_wears(5, ["Ama: red", "Efua: pink", typed]) == refused
+  })
+}
+
+test "an invented sister can't be named in a --wears" with scenarios {
+  with_tool(() => {
+    expect run_command("--seed 5 Ama --wears 'Nia: green'")
+      == refusal(`--wears "Nia: green" doesn't begin with one of the names that you gave`)
+  })
+}

@@ -21,6 +21,10 @@ pub table Palette | everyday_name: Str | hue: Hue | ground: Str | dark: Str | br
   palm     | "green"  | :cool | "#187f34" | "#191433" | "#ff7f1f" | "#ffe23d" | "#fff"
 }
 
+pub fn Hue.everyday_names(self) -> List<Text> {
+  Palette.all.filter(palette => palette.hue == self).map(palette => "{palette.everyday_name}")
+}
+
 fn Palette.color(self, dye: Dye) -> Str {
   match dye {
     :dark => @dark
