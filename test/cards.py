@@ -116,7 +116,18 @@ SAID = [
     for seed, choice in enumerate(itertools.product(itertools.permutations(PAIRS), (True, False)))
 ]
 
-ALL = [*INVENTED, ODD_LETTERS, FULLEST, LONG_NAMES, *(card.arguments for card in TYPED + SAID)]
+# Abena tries every colour, which takes Ama's family twice and Efua's twice. Then others choose too.
+WORN = [
+    ("-s", seed, "Ama", "Efua", "Abena", *(f"--wears={choice}" for choice in choices))
+    for seed, *choices in [
+        *(("5", f"Abena: {color}") for color in "red pink yellow orange blue teal green".split()),
+        ("4", "Abena: pink", "Efua: orange"),
+        ("4", "Abena: red", "Ama: blue", "Efua: orange"),
+    ]
+] + [(*SAID[-1].arguments, "--wears=Mary Jane: green")]
+
+ALL = [*INVENTED, ODD_LETTERS, FULLEST, LONG_NAMES, *WORN]
+ALL += [card.arguments for card in TYPED + SAID]
 
 
 def try_all(check):

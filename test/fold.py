@@ -192,7 +192,7 @@ def holiday(card, order):
     return " ".join(sentences)
 
 
-for arguments in [*cards.INVENTED, cards.ODD_LETTERS, cards.FULLEST, cards.LONG_NAMES]:
+for arguments in [*cards.INVENTED, cards.ODD_LETTERS, cards.FULLEST, cards.LONG_NAMES, *cards.WORN]:
     check(*arguments)
 
 # The story arm has the story's versions, and each order has those of the sisters who lie higher.
