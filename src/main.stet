@@ -163,6 +163,12 @@ fn lay_out(story: Story, corrections: Corrections) -> Layout {
 }
 
 fn read_wears(options: Options) -> Choices {
+  claim if succeeds {
+    every text in options.wears {
+      wears.parse(text, options.names) succeeds and result.all.has(wears.parse(text, options.names))
+    }
+  }
+
   var choices = Choices()
   for text in options.wears {
     choices.add(wears.parse(text, options.names)) catch problem {
@@ -174,12 +180,25 @@ fn read_wears(options: Options) -> Choices {
 }
 
 fn dress(picked: [Cloth; 3], choices: Choices) -> [Cloth; 3] {
+  claim if succeeds {
+    every choice in choices.all { wears.is_worn(choice, result) }
+  }
+
+  claim if succeeds and wax.are_distinct(picked) { wax.are_distinct(result) }
+
   choices.apply(picked) catch clash {
     fail Refusal {
       message: "{as_option("--wears", clash.later.typed)} is too like "
         + "{as_option("--wears", clash.earlier.typed)}: each sister has colours of her own, "
         + "so only one can wear {clash.later.palette.hue.everyday_names().join(" or ")}",
     }
+  }
+}
+
+spec fn are_well_dressed(cloths: [Cloth; 3], options: Options) -> Bool {
+  wax.are_distinct(cloths) and every text in options.wears {
+    wears.parse(text, options.names) succeeds
+      and wears.is_worn(wears.parse(text, options.names), cloths)
   }
 }
 
@@ -197,6 +216,10 @@ fn make(options: Options, seed: u64) -> Text {
   claim if succeeds {
     every text in options.says { not says.has_right_to_left_words(text) }
   }
+
+  // In both pictures, each sister has a cloth of her own, and wears any colour that she chose.
+  claim before sheet.draw(_, drawn, _) { are_well_dressed(drawn, options) }
+  claim before preview.draw(_, drawn) { are_well_dressed(drawn, options) }
 
   var rng = random.new(seed)
 

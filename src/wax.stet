@@ -44,14 +44,19 @@ fn draw_from<T: Copy>(edit choices: List<T>, edit rng: Rng) -> T {
   choices.swap_remove(rng.below(choices.size))
 }
 
-// Returns a cloth for each sister. Their grounds differ in hue, and not just in shade.
-pub fn choose_three(edit rng: Rng) -> [Cloth; 3] {
-  claim every later in 0..3 {
+// Their motifs differ, and their grounds differ in hue, and not just in shade.
+pub spec fn are_distinct(cloths: [Cloth; 3]) -> Bool {
+  every later in 0..3 {
     every earlier in 0..later {
-      result[earlier].motif != result[later].motif
-        and result[earlier].palette.hue != result[later].palette.hue
+      cloths[earlier].motif != cloths[later].motif
+        and cloths[earlier].palette.hue != cloths[later].palette.hue
     }
   }
+}
+
+// Returns a cloth for each sister.
+pub fn choose_three(edit rng: Rng) -> [Cloth; 3] {
+  claim are_distinct(result)
 
   var figures = copy Motif.all[..], hues = copy Hue.all[..], cloths = List<Cloth>()
   for _ in 0..3 {

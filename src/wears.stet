@@ -29,16 +29,22 @@ pub fn parse(typed: Str, names: [Text]) -> Choice {
 }
 
 pub type Choices { pub readonly all: List<Choice> = [] }
+  // No sister has chosen twice.
+  claim every later in 0..@all.size {
+    every earlier in 0..later { @all[earlier].sister != @all[later].sister }
+  }
 
 pub fn Choices.new() -> Choices { Choices {} }
 
-fn Choices.palette(self, sister: Sister) -> Palette? {
-  @all.first_where(choice => choice.sister == sister)?.palette
+pub fn Choices.add(edit self, take choice: Choice) {
+  claim @all == if succeeds { old @all + [old choice] } else { old @all }
+
+  if @all.any(other => other.sister == choice.sister) { fail Problem.second_time }
+  @all.push(choice)
 }
 
-pub fn Choices.add(edit self, take choice: Choice) {
-  if @palette(choice.sister) is not none { fail Problem.second_time }
-  @all.push(choice)
+pub spec fn is_worn(choice: Choice, cloths: [Cloth; 3]) -> Bool {
+  cloths[Int(choice.sister)].palette == choice.palette
 }
 
 // These two sisters wouldn't have colours of their own.
@@ -47,6 +53,35 @@ pub data SameHue { earlier: Choice, later: Choice }
 // Dyes the cloths that the seed picked. A sister who takes another's hue hands her own palette
 // over, so the three hues still differ, and nothing more is drawn from the seed.
 pub fn Choices.apply(self, picked: [Cloth; 3]) -> [Cloth; 3] {
+  // It fails only if two sisters chose one hue. Otherwise they wear what they chose.
+  claim fails == any later in 0..@all.size {
+    any earlier in 0..later { @all[earlier].palette.hue == @all[later].palette.hue }
+  }
+
+  claim if succeeds {
+    every choice in @all { is_worn(choice, result) }
+  }
+
+  // Nobody loses her pattern, or ends up dressed like her sister.
+  claim if succeeds {
+    every at in 0..3 {
+      result[at].motif == picked[at].motif and result[at].seed == picked[at].seed
+    }
+  }
+
+  claim if succeeds and wax.are_distinct(picked) { wax.are_distinct(result) }
+
+  // A sister who doesn't choose keeps her cloth, unless another takes its hue.
+  claim if succeeds {
+    every at in 0..3 {
+      if @all.all(
+        choice => Int(choice.sister) != at and choice.palette.hue != picked[at].palette.hue
+      ) {
+        result[at] == picked[at]
+      }
+    }
+  }
+
   var cloths = picked
   for at, choice in @all {
     hue = choice.palette.hue
