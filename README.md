@@ -22,6 +22,8 @@ the two lies higher wins. One round window passes through all three, to the thin
     tmp/main Ama Efua Abena -m "We took the ferry to Gozo." --show sisters \
       --says "Abena: the ferry|a raft" --says "Ama: the ferry|a canoe"
 
+    tmp/main Ama Efua Abena --seed 5 --wears "Abena: green" -o card.svg
+
     tmp/main --seed 5 --show folded -o preview.svg
     tmp/main --seed 5 --show tellings
 
@@ -52,7 +54,9 @@ Give up to three names, up to three memories and one `--agreed` sentence. It inv
 - `--show folded` draws the card in all six orders, and `--show tellings` prints their words.
 - `--show sisters` lists each sister's two memories as she tells them, and whom she's against in
   each, so that she can approve her words before you print.
-- The same `--seed` and words make the same card. If you give no seed, it tells you the one it chose.
+- `--show cloths` lists each sister's colour and motif.
+- The same `--seed`, words and colours make the same card. If you give no seed, it tells you the one
+  it chose.
 
 Print the sheet landscape, on one side of A4 or Letter, without adding margins. Cut out the cross
 and its six windows, and lay it face down. Fold in the story, and then the sisters in any order. The
@@ -73,6 +77,26 @@ card is 88 × 64 mm.
   sister may repeat the story's words, to side with it. One who corrects alone is paired with a
   sister who keeps the story's version. The two always have to differ.
 - It changes nothing that the seed picks.
+
+## What a sister wears
+
+`--wears "Abena: green"` puts Abena's motif on green. Repeat it, in any order, once for each sister
+who chooses. The colours are red, pink, yellow, orange, blue, teal and green.
+
+    $ tmp/main Ama Efua Abena --seed 5 --wears "Abena: green" --show cloths
+    Ama: pink fans
+    Efua: orange cowries
+    Abena: green leaves
+
+- Before the first colon goes one of the names that you gave, and after it one colour, both in any
+  case.
+- Her dyes, her patches, her name tag and her marks on the back follow. No word, motif or cut changes.
+  The seed picks her motif: ripples, fish, cowries, fans, hibiscus or leaves.
+- Each sister has colours of her own, so that you can tell whose patch is whose. One wears red or
+  pink, one yellow or orange, and one blue, teal or green. Two choices from one family are refused.
+- A sister who doesn't choose keeps the seed's pick, unless another takes its family. Then she gets
+  the colour that the seed picked from the family that's left. If Abena chose red above, Ama would
+  wear teal.
 
 ## Who disputes what
 
@@ -122,8 +146,12 @@ a sister's words, and drawing the plan as SVG, are only tested.
   of 2.6 mm or more. The agreed sentence's lines stay 1 mm inside the round window, in type of
   2.2 mm or more. All this goes by how the program measures Times, which is only tested. That those
   lines spell the whole sentence, and that a patch is tall enough for its words, are only tested.
-- No two sisters get the same motif, or a palette from the same one of red, gold and cool. That they
-  really look different is only tested.
+- With or without `--wears`, no two sisters get the same motif, or colours of the same family. That
+  they really look different is only tested.
+- The sheet and the preview are drawn from cloths that give each sister the colour of her `--wears`.
+  Reading its name and colour is only tested.
+- Dyeing the cloths leaves their motifs alone, and the whole cloth of a sister who doesn't choose,
+  unless her family is taken. It's refused only if two sisters chose from one family.
 
 These say nothing of a card that's refused. That ordinary words are accepted is only tested.
 
@@ -135,10 +163,10 @@ These say nothing of a card that's refused. That ordinary words are accepted is 
 
 ## What's only tested
 
-The scripts in test/ run the built program on 60 cards: invented ones, ones from known words, two
-with `--says` in each of the six pairings, and the fullest. They see its SVG through
-test/picture.py, a small model of what's painted over what, which takes each line of words as a box.
-Only test/paper.py and test/widths.py use a browser.
+The scripts in test/ run the built program on 70 cards: invented ones, ones from known words, two
+with `--says` in each of the six pairings, ten with `--wears`, and the fullest. They see its SVG
+through test/picture.py, a small model of what's painted over what, which takes each line of words as
+a box. Only test/paper.py and test/widths.py use a browser.
 
 - test/fold.py cuts out each sheet and folds it in all six orders. The cross stays in one piece, the
   words are upright and show whole even if a fold is 0.6 mm out, and each order reads as
@@ -150,7 +178,9 @@ Only test/paper.py and test/widths.py use a browser.
   colour. The key on the back shows each of the six orders once.
 - test/preview.py reads each card of `--show folded`. It shows its caption's telling, upright and in
   the sheet's colours.
-- test/paper.py prints three sheets to PDF from Chromium, on A4 and on Letter. Each comes out on one
+- test/cloths.py finds each sister's ground, dyes and motif on the sheet and in the preview. They're
+  what `--show cloths` says. Taking `--wears` away changes nothing in either SVG but colours.
+ three sheets to PDF from Chromium, on A4 and on Letter. Each comes out on one
   page, whole and at its true size. It's skipped where there's no Chromium.
 - test/widths.py has Chromium set the words of seven cards in the font that it finds for them, with
   every printable ASCII character in both faces. Apart from kerning, no line is squeezed or stretched
@@ -162,7 +192,8 @@ Only test/paper.py and test/widths.py use a browser.
 - Unless the sisters correct a known thing in it, a memory without brackets or a `--says` appears
   word for word, on the story arm and in all six tellings. One with a quotation mark always does.
 - A memory that a `--says` corrects makes the card that brackets would.
-- What `--show sisters` prints, and which names or `--says` a refusal gives.
+- What `--show sisters` prints, and which names, `--says` or `--wears` a refusal gives.
+- Which colour a sister gets when her family is taken, for all 512 ways to choose, on two seeds.
 - A sentence is refused for any right-to-left letter in Unicode 17, and for no other letter.
 - The first capital changes one letter at most.
 - A correction doesn't make one thing several in 125 sample sentences that need just one. The
