@@ -120,19 +120,29 @@ corrects all three.
 No card is made if a memory, `--agreed` or what follows the name in a `--says`, as you typed it, has
 a right-to-left letter. Which letters those are, and what the refusal says, are only tested.
 
-The others are about the card's plan, from the point where the memories and each `--says` have been
-read, and hold however the sisters are paired. The rest of reading what you type, including finding
-a sister's words, and drawing the plan as SVG, are only tested.
+The rules below are proved for the steps that plan a card, however the sisters are paired. These
+jobs around them are only tested:
+
+- reading what you type, including a sister's name, her colour and the words that she quotes
+- accepting ordinary words, since the rules allow a card to be refused
+- passing the words and their layout from one step to the next
+- drawing the plan as SVG, and printing the lists of `--show tellings`, `sisters` and `cloths`
+
+The words:
 
 - Whenever a sister is folded last, the card shows every version that `--says` gave her, on her own
-  patch. Giving a version its capital and the punctuation that touches it is only tested.
-- A memory's pair includes every sister who corrects it. If any pairing does that, the sisters get
-  the earliest.
-- Correcting a story leaves its names, its agreed sentence and its other memories as they were.
-- The story has its own version of each detail, and the folded card has that of the higher of the
-  two sisters who dispute it.
+  patch. That the rest of that memory is kept, and her version gets its capital and punctuation, is
+  only tested.
+- The two sisters who dispute a memory include everyone who corrects it. If any pairing allows that,
+  the earliest is chosen.
+- A `--says` changes no name, no other memory's words, and nothing in the agreed sentence.
+- The story has its own version of each detail. The folded card shows the version of whichever of
+  the two sisters lies higher.
 - Any two folding orders differ in at least one of the three memories. This rests on the two
-  sisters' versions being different, which is checked on every run.
+  sisters' versions being different, which is checked on every run. One character is enough.
+
+The paper:
+
 - Each pair of sisters patches exactly one detail in common. The agreed sentence is the only part of
   the story that shows through all three flaps.
 - Folding brings every point of every arm to its place on the card, upright and not mirrored, for
@@ -141,19 +151,20 @@ a sister's words, and drawing the plan as SVG, are only tested.
   patches touch, and they run in reading order.
 - Each flap has the round window, a window over each patch that she leaves alone, and no others.
 - No window touches another on its flap, or that flap's patches or name. Each stays 2 mm inside a
-  fixed rectangle. That the outline goes around this rectangle is only tested.
+  rectangle that's meant to be solid paper. That the flap is cut outside it is only tested.
 - Each patch is wide enough for anyone's version, and each name fits the room for its tag, in type
   of 2.6 mm or more. The agreed sentence's lines stay 1 mm inside the round window, in type of
   2.2 mm or more. All this goes by how the program measures Times, which is only tested. That those
   lines spell the whole sentence, and that a patch is tall enough for its words, are only tested.
+
+The cloths:
+
 - With or without `--wears`, no two sisters get the same motif, or colours of the same family. That
   they really look different is only tested.
-- The sheet and the preview are drawn from cloths that give each sister the colour of her `--wears`.
-  Reading its name and colour is only tested.
-- Dyeing the cloths leaves their motifs alone, and the whole cloth of a sister who doesn't choose,
-  unless her family is taken. It's refused only if two sisters chose from one family.
-
-These say nothing of a card that's refused. That ordinary words are accepted is only tested.
+- A sister who chose a colour is given a cloth of that colour, for both the sheet and the preview.
+- `--wears` changes nobody's motif. A sister who doesn't choose keeps her colour, unless another
+  takes its family. That no word or cut changes is only tested.
+- Once each `--wears` has been accepted, the colours are refused only if two are from one family.
 
 ## What's checked on every run
 
@@ -180,7 +191,7 @@ a box. Only test/paper.py and test/widths.py use a browser.
   the sheet's colours.
 - test/cloths.py finds each sister's ground, dyes and motif on the sheet and in the preview. They're
   what `--show cloths` says. Taking `--wears` away changes nothing in either SVG but colours.
- three sheets to PDF from Chromium, on A4 and on Letter. Each comes out on one
+- test/paper.py prints three sheets to PDF from Chromium, on A4 and on Letter. Each comes out on one
   page, whole and at its true size. It's skipped where there's no Chromium.
 - test/widths.py has Chromium set the words of seven cards in the font that it finds for them, with
   every printable ASCII character in both faces. Apart from kerning, no line is squeezed or stretched
