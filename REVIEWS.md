@@ -63,3 +63,60 @@ README.md or NOTES.md allows each of these. I tried them, and they could hurt a 
 - Arguments of 120 KB, each answered in under a second. Invalid UTF-8 and direction marks.
 - Saving through a link, to a folder and to a missing one, printing to a full disk, and a refusal
   when `-o` names a file that exists, which is left alone.
+
+## 2027-01-07, second review, at 54cb0dc
+
+Two more bugs, both minor. The code hasn't changed, so the two above are still open.
+
+### Bugs
+
+1. **A space just inside a bracket is lost if the next word begins with a mark.**
+
+       tmp/main Ama Efua Abena --seed 5 -m "We danced[ ’til dawn| all night]." --show tellings
+
+   Three tellings should begin "We danced ’til dawn.", as they do with the space outside the bracket.
+   NOTES.md says that such a space "is kept if it parts two words". It exits with 0, and they begin
+   "We danced’til dawn." These run together too:
+
+   | Memory | As a sister tells it |
+   |-|-|
+   | `We [saw \|loved ]'Jaws'.` | We saw'Jaws'. |
+   | `We [read \|lost ]"1984".` | We read"1984". With `"Emma"`, the space is kept. |
+   | `[It was \|It felt like ]-5 outside.` | It was-5 outside. |
+
+2. **A capital with two accents runs off its patch, and a window hides part of the upper one.**
+
+       tmp/main Ama Efua Abena --seed 5 -m "We flew to [Huế|Ấn Độ|Ả Rập]." --show folded -o preview.svg
+
+   "Ấn Độ" should show whole. README.md accepts other left-to-right languages, and rule 5 in NOTES.md
+   says that no word runs off its patch. In Chromium, with Abena on top and Ama under her, the edge
+   of the window cuts off the top of the tone mark on Ấ, by about 0.5 mm. The one on Ổ is cut too. For
+   a sister named Ẩn, the mark crosses the border of her tag and ends on the cloth. Here those
+   letters come from a fallback font, so the amount may differ elsewhere. É, Å and Î show whole.
+
+### For the owner to decide
+
+README.md or NOTES.md allows each of these, or says nothing. I tried them, and they could hurt a user.
+
+- The added sentence takes no notice of the memory. `-m "Grandma died that summer."` is followed by
+  "We smiled." on the story arm, and by "We cheered." in three tellings.
+- `--says` ignores case in the words that it finds, but gives a capital only at the start of a memory.
+  `-m "We swam. The goat bit Papa." --says "Ama: the goat|a dog"` is told as "We swam. a dog bit
+  Papa." Without "We swam.", the same `--says` gives "A dog bit Papa."
+- A second `--agreed` replaces the first without a word, though a fourth memory is refused. And
+  `-m "We swam." "We ran."` makes a sister called "We ran."
+- Whether a long memory fits can depend on what's invented beside it. One of 256 characters was
+  refused on 96 of 200 seeds, so without `--seed` the same command works about half the time. The
+  refusal says only that "the memories are too long", and not that another seed would do.
+
+### What I tried, and found nothing in
+
+- The ticket's "byte for byte as before": 3,000 random command lines without `--wears`, in the four
+  older views, against a build of 023483b. Output, errors and exit codes all matched, and 1,673 of
+  them made a card. The 30 given cases pass too.
+- 3,000 invented cards, of which none was refused. 4,000 with random words, where the shortest that
+  was refused had 274 characters. Long names and `--agreed` sentences in ordinary words.
+- In Chromium: five full rows, windows of one character, the longest `--agreed`, Twi, Yoruba, Turkish
+  and Greek letters, emoji, and Arabic and Hebrew names together. Also markup in a name.
+- Saving when the write is cut short, which leaves the old file whole, and from 20 runs at once to
+  one file. Also to a named pipe, to /dev/stdout, and over a private file, which stays private.
