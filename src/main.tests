@@ -164,6 +164,29 @@ test "no sentence follows a memory with brackets or a corrected thing" with scen
   })
 }
 
+test "a known thing isn't corrected in a name, a comparison or a price" with scenarios {
+  billy = "We met Billy the goat."
+  big = "We had never seen so big a crab."
+  price = "We paid £5 a crab."
+  with_tool(() => {
+    expect tell([billy, big, price], seed: 5) == tellings(
+      ["{billy} We cheered.", "{big} It was wonderful.", "{price} We still laugh about it."],
+      ["{billy} We sulked.", "{big} It was dreadful.", "{price} We still argue about it."],
+    )
+  })
+}
+
+test "a known thing that has to be left alone doesn't stop another's correction" with scenarios {
+  billy = "We met Billy the goat on"
+  said = "Papa said, follow the bus."
+  with_tool(() => {
+    expect tell(["I caught a crab.", "{billy} the beach.", said], seed: 5) == tellings(
+      ["I caught six crabs.", "{billy} the pier.", "{said} We still laugh about it."],
+      ["I caught a lobster.", "{billy} the rocks.", "{said} We still argue about it."],
+    )
+  })
+}
+
 test "the memory whose type test/widths.py measures is told as it was typed" with scenarios {
   viv = "Viv gave seven vivid waves to"
   rain = "It rained all week."
