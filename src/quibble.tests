@@ -130,6 +130,70 @@ test "every known thing is corrected in an ordinary memory" {
     == versions.map(version => sentence.replace("_", version))
 }
 
+// What may stand between two spaces, on the way to a known thing.
+table Lead      | text: Str  | is_word: Bool | is_preposition: Bool {
+  verb          | "met"      | true          | false
+  contraction   | "didn't"   | true          | false
+  hyphenated    | "re-took"  | true          | false
+  name          | "Billy"    | true          | false
+  accented      | "Adébáyọ̀"  | true          | false
+  price         | "£5"       | false         | false
+  two_words     | "met—Jo"   | false         | false
+  we            | "We"       | true          | false
+  unlisted      | "under"    | true          | false
+  longer        | "onto"     | true          | false
+  accent_before | "Ẹ̀to"      | true          | false
+  compound      | "drive-in" | true          | false
+  possessed     | "d’in"     | true          | false
+  paused        | "in,"      | false         | false
+  stopped       | "swam."    | false         | false
+  dash          | "-"        | false         | false
+  plain         | "with"     | true          | true
+  capital       | "On"       | true          | true
+  shouted       | "AT"       | true          | true
+  aside         | "(by"      | true          | true
+  after_dash    | "home—to"  | true          | true
+}
+
+table Subject | text: Str | is_ours: Bool {
+  we          | "We"      | true
+  i           | "I"       | true
+  small       | "we"      | true
+  aside       | "(We"     | true
+  shouted     | "WE"      | false
+  paused      | "We,"     | false
+  contraction | "We've"   | false
+  longer      | "Wendy"   | false
+  other       | "They"    | false
+}
+
+type Leads = List<Lead> where it.size <= 3
+
+fn is_corrected_after(opening: Str, known: Str) -> Bool {
+  told = versions_told("{opening} {known}.")
+  is_whole = told.all(sentence => sentence.contains(" {known}. We "))
+  expect is_whole or told.all(sentence => not sentence.contains("{known}. We "))
+  not is_whole
+}
+
+test "a known thing is corrected only after a preposition, or after We or I and one word" (
+  subject: Subject,
+  leads: Leads,
+) {
+  opening = ([subject.text] + leads.map(lead => lead.text)).join(" ")
+  is_allowed = leads.last() is some(last)
+    and (last.is_preposition or (subject.is_ours and leads.size == 1 and last.is_word))
+  for swap in swaps {
+    expect is_corrected_after(opening, swap.cut('|').0) == is_allowed
+  }
+}
+
+test "each of the nine prepositions leads to a correction, in any case and in any place" {
+  word = each("across", "at", "by", "for", "from", "in", "on", "to", "with")
+  opening = "{each("", "Papa ", "Papa and Mama ran ")}{each(word, word.upper_ascii())}"
+  expect is_corrected_after(opening, "the bus")
+}
+
 const typed_quotes: List<Text> = [`"`, "“", "”", "„", "‘", "«", "»", "'"]
 
 test "a memory with a quotation mark anywhere is told word for word" {
