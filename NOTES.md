@@ -27,6 +27,7 @@
 12. On every card that's made, a sister who chose a colour wears it.
 13. `--wears` changes no word, motif or cut on the card.
 14. `--show cloths` names the cloths that the sheet and the preview really have.
+15. A known thing is corrected only where README.md says that it may be.
 
 ## Other rules
 - Each memory in turn gets the earliest pair that includes all who correct it and lets the rest
@@ -38,9 +39,8 @@
   accent has to match, and `'` isn't `’`.
 - A name with a colon in it can't be used in `--says` or `--wears`.
 - If the whole card is too full, or two orders would read the same, the refusal quotes every `--says`.
-- A known thing is corrected only at the end of a memory or before a word such as "to" or "on", and
-  not in a memory with a word such as "was" or "it". Nor is it made plural if another word may agree
-  with it, as in "half a crab" or "a goat on the hill eats". That's judged by spelling alone.
+- The "We" or "I" that leads to a known thing is read after the first capital, and past any opening
+  marks. So "we met a goat" and "(We met a goat.)" are corrected, but "WE met a goat" isn't.
 - Each flap repeats the linking words between the details.
 - The names and memories that the user gives come first, and invented ones fill the places after.
 - The first capital passes over any run of `" ' “ ‘ „ « (` at the very start, and no further. The next

@@ -37,10 +37,10 @@ Give up to three names, up to three memories and one `--agreed` sentence. It inv
 - A memory is a whole sentence, with its full stop. In its brackets go the story's version of a
   detail, and then two sisters' corrections. With only one correction, the elder of the two sides
   with the story.
-- Without brackets or a `--says`, the sisters correct a thing that they know, such as "the ferry" or
-  "a goat", or else keep your memory whole and dispute a separate sentence after it. The memory's
-  place picks that sentence, whatever the seed, and its versions are the story's, the elder's and
-  the younger's:
+- Without brackets or a `--says`, the sisters correct [a thing that they know](#known-things), such
+  as "the ferry" or "a goat", or else keep your memory whole and dispute a separate sentence after
+  it. The memory's place picks that sentence, whatever the seed, and its versions are the story's,
+  the elder's and the younger's:
   1. `We [smiled|cheered|sulked].`
   2. `It was [fine|wonderful|dreadful].`
   3. `We still [talk|laugh|argue] about it.`
@@ -48,8 +48,6 @@ Give up to three names, up to three memories and one `--agreed` sentence. It inv
   So the story reads "It rained all week. We smiled.", and the tellings have "We cheered." or "We
   sulked." Your words only get their spaces tidied and a first capital. The added sentence takes room
   on the card, and what doesn't fit is refused.
-- A quotation mark anywhere in a memory stops those corrections, so that nobody is misquoted. That's
-  any of `" “ ” „ ‘ « »`, or a `'` with no letter or digit just before it.
 - Brackets and `--says` let you choose what's disputed, and both work inside a quotation too.
 - `--show folded` draws the card in all six orders, and `--show tellings` prints their words.
 - `--show sisters` lists each sister's two memories as she tells them, and whom she's against in
@@ -61,6 +59,29 @@ Give up to three names, up to three memories and one `--agreed` sentence. It inv
 Print the sheet landscape, on one side of A4 or Letter, without adding margins. Cut out the cross
 and its six windows, and lay it face down. Fold in the story, and then the sisters in any order. The
 card is 88 × 64 mm.
+
+## Known things
+
+The sisters know the ferry, a ferry, a boat, the bus, the train, the car, a goat, the goat, a dog, a
+crab, a fish, a shell, a sandcastle, the map, the tent and the beach. They look for each in small
+letters, at its first mention, and correct the first in that list for which all of this holds:
+
+- It comes straight after "across", "at", "by", "for", "from", "in", "on", "to" or "with", in any
+  case, or straight after the memory's first two words when the first is "We" or "I". Only a space
+  may come between those words. "Didn't" and "drive-in" are one word each.
+- It ends the memory, or one of those nine words comes next, in small letters, with more after it.
+- The memory has no word such as "was" or "it", and no `'s`. If a correction is plural, no other word
+  may need just one thing, as in "a goat on the hill eats". That's judged by spelling alone.
+- The memory has no quotation mark anywhere, so that nobody is misquoted. That's any of
+  `" “ ” „ ‘ « »`, or a `'` with no letter or digit just before it.
+
+So "We met a goat." and "Papa ran for the bus." are corrected, and "We met Billy the goat." is kept
+whole. The rule doesn't parse English, and has limits:
+
+- It passes over some harmless corrections, as in "Papa caught a crab." Use brackets for those.
+- Speech without quotation marks can be changed, as in "Papa said, run for the bus."
+- Later mentions stay as they are, as in "We met two goats on the hill. That goat bit Papa."
+- It takes no notice of meaning, so "I am a goat." can become "I am two goats."
 
 ## What a sister says
 
@@ -207,7 +228,8 @@ a box. Only test/paper.py and test/widths.py use a browser.
 - Which colour a sister gets when her family is taken, for all 512 ways to choose, on two seeds.
 - A sentence is refused for any right-to-left letter in Unicode 17, and for no other letter.
 - The first capital changes one letter at most.
-- A correction doesn't make one thing several in 125 sample sentences that need just one. The
+- Where a known thing is corrected, for each of them after generated openings of up to four words.
+- A correction doesn't make one thing several in 149 sample sentences that need just one. The
   program doesn't parse English, so read `--show tellings` before you print.
 - A seed picks the same cloths whatever the words are, and `--says` changes nothing that it invents.
 - Invented memories begin and end as sentences. Their grammar was checked by reading them.

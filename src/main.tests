@@ -217,8 +217,8 @@ test "an apostrophe isn't a quotation mark, and brackets work in a quotation" wi
   with_tool(() => {
     told = tell(["{miss} the ferry.", "{shoes} the beach.", "{asked} [the map|the menu]?\""])
     expect told == tellings(
-      ["{miss} a fishing boat.", "{shoes} the pier.", "{asked} the map?\""],
-      ["{miss} the mail boat.", "{shoes} the rocks.", "{asked} the menu?\""],
+      ["{miss} the ferry. We cheered.", "{shoes} the pier.", "{asked} the map?\""],
+      ["{miss} the ferry. We sulked.", "{shoes} the rocks.", "{asked} the menu?\""],
     )
   })
 }

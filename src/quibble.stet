@@ -75,25 +75,42 @@ fn needs_one(before: [Str], after: [Str]) -> Bool {
   false
 }
 
+// A known thing in a memory, with the words on either side of it.
+data Find { before: Text, swap: Text, after: Text }
+
 // Only a whole thing is swapped, and so not "a goat" in "a goat herder".
-fn with_swap(words: Str, swap: Str) -> Text? {
+fn find(words: Str, swap: Str) -> Find? {
   (known, some(corrections)) = swap.cut('|') else panic("a swap has corrections")
   (before, some(after)) = words.cut_text(" {known}") else return none
   ends_there = after.is_empty() or prepositions.any(word => after.starts_with(" {word} "))
   if not ends_there { return none }
   has_plural = corrections.split('|').any(correction => correction.ends_with("s"))
   if has_plural and needs_one(words_of(before), words_of(after)) { return none }
-  "{before} [{swap}]{after}"
+  Find { before, swap, after }
 }
 
-// Puts brackets around the first known thing that can be corrected without breaking the grammar.
-fn with_any_swap(words: Str) -> Text? {
-  if words_of(words).any(word => is_among(word, singular_words)) { return none }
-  for swap in swaps {
-    if with_swap(words, swap) is some(marked) { return marked }
-  }
+// The known things whose corrections would agree with the rest of the sentence.
+fn find_all(words: Str) -> List<Find> {
+  if words_of(words).any(word => is_among(word, singular_words)) { return [] }
+  swaps.filter_map(swap => find(words, swap))
+}
 
-  none
+fn is_letter_or_digit(char: Char) -> Bool { unicode.is_letter(char) or unicode.is_digit(char) }
+
+fn is_accent(char: Char) -> Bool { unicode.category(char) is :nonspacing_mark | :spacing_mark }
+
+// "Didn't" is one word, and "drive-in" isn't the word "in".
+fn is_in_word(char: Char) -> Bool {
+  is_letter_or_digit(char) or is_accent(char) or char is '-' | '\'' | '’'
+}
+
+// After a preposition or "We met", a thing stands by itself. Anywhere else it may be the end of a
+// longer phrase, as in "Billy the goat" or "so big a crab".
+fn Find.stands_alone(self) -> Bool {
+  (earlier, last) = unicode.split_suffix_where(@before, char => is_in_word(char))
+  if is_among(last, prepositions) { return true }
+  (_, subject) = unicode.split_prefix_where(earlier, char => not is_letter_or_digit(char))
+  subject is "We " | "I " and last.chars.any(char => is_letter_or_digit(char))
 }
 
 // ’ is left out, since it's also the apostrophe.
@@ -104,9 +121,7 @@ fn has_quotation_mark(text: Str) -> Bool {
   var is_after_word = false
   for char in text.chars {
     if quotation_marks.chars.has(char) or (char == '\'' and not is_after_word) { return true }
-    if unicode.category(char) is not :nonspacing_mark | :spacing_mark {
-      is_after_word = unicode.is_letter(char) or unicode.is_digit(char)
-    }
+    if not is_accent(char) { is_after_word = is_letter_or_digit(char) }
   }
 
   false
@@ -121,13 +136,14 @@ pub fn disputed(typed: Str, position: Int, edit rng: Rng) -> Memory {
   if typed.has('[') or typed.has(']') or typed.has('|') { return memory.parse(typed) }
   sentence = memory.parse_sentence(typed)
   (words, ending) = memory.split_ending(sentence)
-  if with_any_swap(words) is some(marked) {
-    if not has_quotation_mark(sentence) { return memory.parse("{marked}{ending}") }
-  } else {
-    // Cards are made again from their seeds. Unless this draw is made for just these memories, a
-    // seed that's already printed on one would invent other names and memories.
-    _ = rng.below(2)
+  finds = find_all(words)
+  if finds.first_where(found => found.stands_alone()) is some(found)
+      and not has_quotation_mark(sentence) {
+    return memory.parse("{found.before} [{found.swap}]{found.after}{ending}")
   }
 
+  // Cards are made again from their seeds. Unless this draw is made for just these memories, a seed
+  // that's already printed on one would invent other names and memories.
+  if finds.is_empty() { _ = rng.below(2) }
   memory.parse("{sentence} {afterthoughts[position]}")
 }

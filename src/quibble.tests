@@ -90,7 +90,7 @@ fn sentences_about_one() -> List<Text> {
 
   for place in ["on the hill", "at Busua", "by the old palms"] {
     for verb in ["is", "was", "isn't", "wasn’t", "hasn't", "doesn't", "goes", "always smells"] {
-      for opening in ["Sadly", "We heard that", "We swam, but"] {
+      for opening in ["Sadly", "We heard that", "We swam, but", "We hear"] {
         sentences.push("{opening} _ {place} {verb}.")
       }
 
@@ -118,16 +118,28 @@ test "every known thing is corrected in an ordinary memory" {
   versions = each(swaps).split('|').list()
   sentence = each(
     "We saw _.",
-    "One day James and the girls found _!",
+    "One day James and the girls ran to _!",
     "We ate chips by _.",
-    "Papa showed us _ at the docks.",
+    "Papa waited for _ at the docks.",
     "We passed _ on the way to Las Palmas with our cousins.",
     "We saw _ across the grass in front of us.",
-    "Then _ on the hill vanished.",
+    "I think _ on the hill vanished.",
   )
 
   expect versions_told(sentence.replace("_", versions[0]))
     == versions.map(version => sentence.replace("_", version))
+}
+
+test "a known thing in any other place is kept, even where a correction would do no harm" {
+  sentence = each(
+    "One day James and the girls found _!",
+    "Papa showed us _ at the docks.",
+    "Then _ on the hill vanished.",
+    "We met Billy _ with _.",
+  )
+
+  typed = sentence.replace("_", each(swaps).cut('|').0)
+  expect as_the_younger_tells(typed) == "{typed} We sulked."
 }
 
 // What may stand between two spaces, on the way to a known thing.
@@ -207,6 +219,10 @@ test "a memory with a quotation mark anywhere is told word for word" {
     "Dad said (*we saw _!)",
     "We sang *Jolene by _.",
     "We didn't see _ at *Busua.",
+    "Dad said *we sat by _!",
+    "Dad said:*we sat by _!",
+    "Dad said (*we sat by _!)",
+    "We didn't sit by _ at *Busua.",
     "We saw _ at Busua,* said Dad.",
     "We saw _ at 🐐* beach.",
   ] {
