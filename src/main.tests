@@ -678,6 +678,36 @@ test "a corrected memory makes the card that brackets would" with scenarios {
   })
 }
 
+test "her version begins and ends a sentence as the words that she quotes do" with scenarios {
+  memories = ["We swam. The goat bit Papa.", "We took the ferry.", "We met Mr. [Mensah|de Souza]."]
+  said = ["Ama: the goat|a dog", "Efua: the ferry|a raft."]
+  stdout = """
+    Ama
+      against Efua: We swam. A dog bit Papa.
+      against Abena: We met Mr. Mensah.
+
+    Efua
+      against Ama: We swam. The goat bit Papa.
+      against Abena: We took a raft.
+
+    Abena
+      against Efua: We took the ferry.
+      against Ama: We met Mr. de Souza.
+
+    """
+  with_tool(() => {
+    expect with_says(memories, said, "--show sisters") == CommandResult { stdout }
+  })
+}
+
+test "a spare full stop isn't a difference between two sisters" with scenarios {
+  typed = "Ama: the ferry|the ferry."
+  with_tool(() => {
+    expect with_says(["We took the ferry."], [typed])
+      == blamed_on(refusal("memory 1 gives both sisters the same version"), typed)
+  })
+}
+
 test "sisters who correct too much are named, and nothing is saved" with scenarios {
   memories = [gozo, lost_hat, "Papa sang all week."]
   ama = ["Ama: the ferry|a canoe", "Ama: his hat|his teeth"]
