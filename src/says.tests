@@ -1,3 +1,5 @@
+import unicode
+
 const names: List<Text> = ["Mary Jane", "Efua", "ليلى"]
 
 const memories: List<Text> = [
@@ -54,6 +56,65 @@ test "the words have to be found once in all the memories that have no brackets"
 test "her version has to leave the memory its ending" {
   expect parsed("Efua: 5:30.|dawn!").version == "dawn!"
   expect parsed("Efua: 5:30.|dawn") fails Problem.lost_ending
+}
+
+// What comes before the words that she quotes.
+table Head | text: Str     | ends_sentence: Bool {
+  plain    | "We saw "     | false
+  stop     | "We swam. "   | true
+  shout    | "We swam! "   | true
+  question | "Did we? "    | true
+  title    | "We met Mr. " | true
+  comma    | "We swam, "   | false
+  ellipsis | "We swam… "   | false
+  closed   | `"We swam." ` | false
+  opened   | `We swam. "`  | false
+  touching | "We swam."    | false
+}
+
+table Quoted | text: Str  | has_capital: Bool {
+  small      | "the goat" | false
+  capital    | "The goat" | true
+  accented   | "Élise"    | true
+  digraph    | "ǅuro"     | true
+  in_marks   | "(“Jaws”)" | true
+  brand      | "iPhones"  | false
+  number     | "7 Goats"  | false
+}
+
+table Hers | text: Str   | opening: Str {
+  small    | "a dog"     | "A dog"
+  capital  | "Mum"       | "Mum"
+  accented | "élan"      | "Élan"
+  in_marks | "“a dog”"   | "“A dog”"
+  brand    | "eBay"      | "eBay"
+  number   | "2 dogs"    | "2 dogs"
+  longer   | "no. a dog" | "No. a dog"
+}
+
+// How her version ends, what follows it in the memory, and how the two read together.
+table Join   | hers: Str | tail: Str   | told: Str {
+  plain      | ""        | "."         | "."
+  both       | "."       | "."         | "."
+  midway     | "."       | ". We ran." | ". We ran."
+  her_dots   | "..."     | "."         | "..."
+  our_dots   | "."       | "..."       | "..."
+  shout      | "!"       | "."         | "!."
+  question   | "."       | "?"         | ".?"
+  more_words | "."       | " ran."     | ". ran."
+}
+
+test "her version gets a capital only where a sentence begins, and never doubles a full stop" {
+  (head, quoted, hers, join) = (each(Head.all), each(Quoted.all), each(Hers.all), each(Join.all))
+
+  // It's the memory's capital that counts, and not the one in the --says.
+  correction = parse("Efua: {unicode.lower(quoted.text)}|{hers.text}{join.hers}", names, [
+    "{head.text}{quoted.text}{join.tail}",
+  ])
+
+  expected = if head.ends_sentence and quoted.has_capital { hers.opening } else { hers.text }
+  expect "{correction.quote.head}{correction.version}{correction.quote.tail}"
+    == "{head.text}{expected}{join.told}"
 }
 
 fn gathered(typed: [Str]) -> Corrections {
