@@ -32,8 +32,10 @@
 ## Other rules
 - Each memory in turn gets the earliest pair that includes all who correct it and lets the rest
   work. The pairs rank first and second sisters, second and third, and then first and third.
-- A sister who sides with the story counts as correcting that memory. Her version is printed as she
-  typed it, even if its case isn't the story's. If she's the only one, it's refused.
+- A sister who sides with the story counts as correcting that memory. Her version gets its capital
+  and loses its full stop as any other does, and is otherwise printed as she typed it, even if its
+  case isn't the story's. If she's the only one, it's refused.
+- A version that's only a full stop is refused as blank, if the memory has one next.
 - The words of a `--says` are looked for in what I typed, and not in added or invented sentences.
   Finds that overlap count separately, so `ha ha` is twice in `ha ha ha`. `ß` matches `SS`, but an
   accent has to match, and `'` isn't `’`.

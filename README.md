@@ -94,6 +94,12 @@ whole. The rule doesn't parse English, and has limits:
   `Papa's`.
 - That memory then works as if you'd put brackets round those words. The story keeps your spelling,
   and gets no added sentence and no correction of a known thing.
+- Two things differ from brackets, and both happen before the sisters' versions are compared:
+  - If the quoted words have a first capital in the memory, and follow `.`, `!` or `?` and a space,
+    her version gets a first capital, as at the start of a memory. That's so after "Mr." too, so use
+    brackets for "Mr. de Souza". It isn't so after `…`, or if a quotation mark comes between.
+  - If her version ends with a full stop and the memory has one next, hers is dropped. Other marks
+    stay, so `a raft!` before a full stop reads "a raft!."
 - One or two sisters may correct a memory, once each, and both have to quote the same words. A
   sister may repeat the story's words, to side with it. One who corrects alone is paired with a
   sister who keeps the story's version. The two always have to differ.
@@ -223,7 +229,8 @@ a box. Only test/paper.py and test/widths.py use a browser.
   estimates, and aren't compared with real type.
 - Unless the sisters correct a known thing in it, a memory without brackets or a `--says` appears
   word for word, on the story arm and in all six tellings. One with a quotation mark always does.
-- A memory that a `--says` corrects makes the card that brackets would.
+- A memory that a `--says` corrects makes the card that brackets would, but for her capital after a
+  sentence and her spare full stop.
 - What `--show sisters` prints, and which names, `--says` or `--wears` a refusal gives.
 - Which colour a sister gets when her family is taken, for all 512 ways to choose, on two seeds.
 - A sentence is refused for any right-to-left letter in Unicode 17, and for no other letter.

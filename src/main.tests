@@ -700,6 +700,13 @@ test "her version begins and ends a sentence as the words that she quotes do" wi
   })
 }
 
+test "brackets get no capital after a full stop, and keep a spare one" with scenarios {
+  with_tool(() => {
+    told = with_says(["We swam. [The goat|a dog] bit Papa.", "We took [the ferry|a raft.]."], [])
+    expect told.stdout.contains("We swam. a dog bit Papa. We took a raft.. ")
+  })
+}
+
 test "a spare full stop isn't a difference between two sisters" with scenarios {
   typed = "Ama: the ferry|the ferry."
   with_tool(() => {

@@ -84,9 +84,18 @@ pub fn check_direction(typed: Str) {
 
 const marks_before_capital = "\"'“‘„«("
 
+fn split_before_capital(text: Str) -> (Str, Str) {
+  unicode.split_prefix_where(text, char => marks_before_capital.chars.has(char))
+}
+
+pub fn has_first_capital(text: Str) -> Bool {
+  split_before_capital(text).1.chars.first() is some(first)
+    and unicode.category(first) is :uppercase_letter | :titlecase_letter
+}
+
 // A word whose second letter is a capital, such as "iPhones", is spelled that way on purpose.
-fn capitalized(text: Str) -> Text {
-  (marks, words) = unicode.split_prefix_where(text, char => marks_before_capital.chars.has(char))
+pub fn capitalized(text: Str) -> Text {
+  (marks, words) = split_before_capital(text)
   first = words.chars.first() else return text
   second = unicode.graphemes(words).get(1) else ""
   if second.chars.any(char => unicode.is_upper(char)) { return text }

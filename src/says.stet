@@ -48,6 +48,17 @@ fn find_quote(words: Str, memories: [Text]) -> Quote {
   found else fail Problem.not_found
 }
 
+// Only the memory's own capital tells a new sentence from what follows "5 p.m." or "Oh!"
+fn Quote.begins_sentence(self) -> Bool {
+  [". ", "! ", "? "].any(ending => @head.ends_with(ending)) and memory.has_first_capital(@words)
+}
+
+// Makes her version fit between the rest of the memory's words.
+fn Quote.fitted(self, version: Str) -> Text {
+  unstopped = parse_part(if @tail.starts_with(".") { version.trim_suffix(".") } else { version })
+  if @begins_sentence() { memory.capitalized(unstopped) } else { unstopped }
+}
+
 // `names` are the ones that the user typed, so an invented sister is never found.
 pub fn find_sister(name: Str, names: [Text]) -> Sister? {
   Sister.all[try names.find_where(given => reading_key(given) == reading_key(name))]
@@ -68,8 +79,9 @@ pub fn parse(typed: Str, names: [Text], memories: [Text]) -> Correction {
   [quoted, hers] = rest.split('|').list() else fail Problem.bad_form
   sister = find_sister(name, names) else fail Problem.unknown_name
   words = parse_part(quoted)
-  version = parse_part(hers)
+  as_typed = parse_part(hers)
   quote = find_quote(words, memories)
+  version = quote.fitted(as_typed)
   _ = memory.split_ending("{quote.head}{version}{quote.tail}") catch _ { fail Problem.lost_ending }
   Correction { typed, sister, quote, version }
 }

@@ -117,6 +117,11 @@ test "her version gets a capital only where a sentence begins, and never doubles
     == "{head.text}{expected}{join.told}"
 }
 
+test "what's left without her full stop is tidied, and can't be blank" {
+  expect parsed("Efua: hat|wig .").version == "wig"
+  expect parsed("Efua: hat|.") fails Problem.blank_part
+}
+
 fn gathered(typed: [Str]) -> Corrections {
   var corrections = Corrections()
   for text in typed { corrections.add(parsed(text)) }
