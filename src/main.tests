@@ -774,6 +774,38 @@ test "two sisters can't tell a memory alike, even if one says nothing" with scen
   })
 }
 
+test "words and names are found with straight or curly marks, and printed as typed" with scenarios {
+  memories = ["We lost Papa's hat.", "We sang “Jolene” twice.", "It rained all week."]
+  said = ["Ama: Papa’s hat|Mum’s bag", `N’Deye: "Jolene"|"Vincent"`]
+  words = "{repeated("-m", memories)} {repeated("--says", said)} -a '{warm_water}'"
+  stdout = """
+    Ama
+      against Efua: We lost Mum’s bag.
+      against N'Deye: It rained all week. We still laugh about it.
+
+    Efua
+      against Ama: We lost Papa's hat.
+      against N'Deye: We sang “Jolene” twice.
+
+    N'Deye
+      against Efua: We sang "Vincent" twice.
+      against Ama: It rained all week. We still argue about it.
+
+    """
+  with_tool(() => {
+    expect run_command("--seed 5 --show sisters Ama Efua {one_argument("N'Deye")} {words}")
+      == CommandResult { stdout }
+  })
+}
+
+test "a curled apostrophe isn't a correction" with scenarios {
+  typed = "Ama: Papa's hat|Papa’s hat"
+  with_tool(() => {
+    expect with_says(["We lost Papa's hat."], [typed])
+      == blamed_on(refusal("memory 1 gives both sisters the same version"), typed)
+  })
+}
+
 fn blamed_on(refused: CommandResult, typed: Str) -> CommandResult {
   CommandResult { ..refused, stderr: "{refused.stderr.trim()}, with --says \"{typed}\"\n" }
 }
