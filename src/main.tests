@@ -806,6 +806,54 @@ test "a curled apostrophe isn't a correction" with scenarios {
   })
 }
 
+// Marks that are read aloud alike have the same `sound`.
+table Mark     | text: Str | sound: Int {
+  single       | "'"       | 1
+  single_open  | "‘"       | 1
+  single_close | "’"       | 1
+  double       | `"`       | 2
+  double_open  | "“"       | 2
+  double_close | "”"       | 2
+  low          | "„"       | 3
+  angled       | "«"       | 4
+}
+
+test "wherever words or names are compared, only the curl of a mark is ignored" with scenarios {
+  (mark, other_mark) = (each(Mark.all), each(Mark.all))
+  (one, other) = ("N{mark.text}Deye", "N{other_mark.text}Deye")
+  is_alike = mark.sound == other_mark.sound
+  with_tool(() => {
+    for (result, complaint) in [
+      (run_command("-s 1 --show cloths {repeated("", [one, other])}"), "are both called"),
+      (with_says(["We met [{one}|{other}]."], []), "same version"),
+      (with_says(["We met [Jo|{one}|{other}]."], []), "same version"),
+      (with_says(["We met {one}."], ["Ama: {one}|{other}"]), "same version"),
+      (with_says(["We met Jo."], ["Ama: Jo|{one}", "Efua: Jo|{other}"]), "same version"),
+      (with_says(["We met {one}.", "{other} ran."], ["Ama: {one}|Jo"]), "more than once"),
+      (with_says(["We swam[.|. {one} sang.]", "[We ate.|{other} sang. We ate.]"], []), "same hol"),
+    ] {
+      expect result.exit_code == if is_alike { 2 } else { 0 }
+      expect result.stderr.contains(complaint) == is_alike
+    }
+  })
+}
+
+test "wherever words or names are looked for, only the curl of a mark is ignored" with scenarios {
+  (mark, other_mark) = (each(Mark.all), each(Mark.all))
+  (given, wanted) = ("N{mark.text}Deye", "N{other_mark.text}Deye")
+  with_tool(() => {
+    for options in [
+      "{repeated("--says", ["{wanted}: hat|wig"])} -m '{lost_hat}'",
+      "{repeated("--says", ["Ama: {wanted}|Jo"])} {repeated("-m", ["We met {given}."])}",
+      repeated("--wears", ["{wanted}: green"]),
+    ] {
+      result = run_command("-s 1 --show sisters Ama {one_argument(given)} {options}")
+      expect result.exit_code == if mark.sound == other_mark.sound { 0 } else { 2 }
+      expect given == wanted or not result.stdout.contains(wanted)
+    }
+  })
+}
+
 fn blamed_on(refused: CommandResult, typed: Str) -> CommandResult {
   CommandResult { ..refused, stderr: "{refused.stderr.trim()}, with --says \"{typed}\"\n" }
 }

@@ -58,3 +58,26 @@ test "it finds what trying every place does" (pieces: List<Piece>, first: Piece,
 
   expect whole_words(text, words) == expected
 }
+
+// Each straight mark becomes one of its three forms, by turns.
+fn curled(text: Str, turn: u8) -> Text {
+  var written = "", next = Int(turn)
+  for char in text.chars {
+    written.add(if char == '\'' { ["'", "‘", "’"][next % 3] } else { "{char}" })
+    next += 1
+  }
+
+  written
+}
+
+test "it finds the same places however the marks are curled" (
+  pieces: List<Piece>,
+  first: Piece,
+  more: Piece?,
+  turns: (u8, u8),
+) {
+  text = joined(pieces)
+  words = first.text + (more?.text else "")
+  found = marked(curled(text, turns.0), curled(words, turns.1))
+  expect found.map(one => one.replace("‘", "'").replace("’", "'")) == marked(text, words)
+}
