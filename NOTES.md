@@ -28,6 +28,7 @@
 13. `--wears` changes no word, motif or cut on the card.
 14. `--show cloths` names the cloths that the sheet and the preview really have.
 15. A known thing is corrected only where README.md says that it may be.
+16. No two holidays differ only in straight or curly marks.
 
 ## Other rules
 - Each memory in turn gets the earliest pair that includes all who correct it and lets the rest
@@ -38,7 +39,7 @@
 - A version that's only a full stop is refused as blank, if the memory has one next.
 - The words of a `--says` are looked for in what I typed, and not in added or invented sentences.
   Finds that overlap count separately, so `ha ha` is twice in `ha ha ha`. `ß` matches `SS`, but an
-  accent has to match, and `'` isn't `’`.
+  accent has to match.
 - A name with a colon in it can't be used in `--says` or `--wears`.
 - If the whole card is too full, or two orders would read the same, the refusal quotes every `--says`.
 - The "We" or "I" that leads to a known thing is read after the first capital, and past any opening
@@ -55,7 +56,8 @@
 - Whatever touches a memory's brackets, be it punctuation or a word, goes on the patch with the
   detail. A space just inside a bracket or beside a `|` is kept if it parts two words, as in
   `a goat[.| and a cow.]`. It's refused where it might only be padding, as in `un[happy | kind]`.
-- Two names, or two sisters' versions, that differ only in case or invisible characters are refused.
+- Two names, or two sisters' versions, that differ only in case, invisible characters or straight
+  and curly marks are refused.
 - Memories are refused if two orders would read the same, apart from the name on top. That can happen
   when a sentence closes one version of a memory and opens a version of the next.
 - Characters that can't be printed are refused, and so is `|` in `--agreed`. So is a word, a name or

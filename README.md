@@ -48,6 +48,9 @@ Give up to three names, up to three memories and one `--agreed` sentence. It inv
   So the story reads "It rained all week. We smiled.", and the tellings have "We cheered." or "We
   sulked." Your words only get their spaces tidied and a first capital. The added sentence takes room
   on the card, and what doesn't fit is refused.
+- Wherever words or names are looked for or compared, `'`, `‘` and `’` count as the same, and so do
+  `"`, `“` and `”`. So `Papa’s` finds `Papa's`, and is no correction of it. Each is printed as you
+  typed it. Other marks, such as `„`, `«` and `´`, match only themselves.
 - Brackets and `--says` let you choose what's disputed, and both work inside a quotation too.
 - `--show folded` draws the card in all six orders, and `--show tellings` prints their words.
 - `--show sisters` lists each sister's two memories as she tells them, and whom she's against in
@@ -195,7 +198,8 @@ The cloths:
 
 ## What's checked on every run
 
-- The six holidays differ when they're read end to end, leaving out the name on top.
+- The six holidays differ when they're read end to end, leaving out the name on top, and by more
+  than case or straight and curly marks.
 - Every version of a memory ends as a sentence.
 - The patches stay in their part of the card.
 
@@ -235,6 +239,7 @@ a box. Only test/paper.py and test/widths.py use a browser.
 - Which colour a sister gets when her family is taken, for all 512 ways to choose, on two seeds.
 - A sentence is refused for any right-to-left letter in Unicode 17, and for no other letter.
 - The first capital changes one letter at most.
+- Straight and curly marks count as the same in names, versions, quoted words and whole holidays.
 - Where a known thing is corrected, for each of them after generated openings of up to four words.
 - A correction doesn't make one thing several in 149 sample sentences that need just one. The
   program doesn't parse English, so read `--show tellings` before you print.

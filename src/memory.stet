@@ -28,6 +28,11 @@ pub fn Memory.sentence_with(self, version: Str) -> Text {
 
 const closing_quotes = "\"')’”»"
 
+// Phones curl these marks, so they're made straight wherever words are looked for or compared.
+pub fn straightened(text: Str) -> Text {
+  text.replace("‘", "'").replace("’", "'").replace("“", `"`).replace("”", `"`)
+}
+
 // Texts that a reader couldn't tell apart have the same key, and an invisible one has an empty key.
 pub fn reading_key(text: Str) -> Text {
   var visible = ""
@@ -35,7 +40,7 @@ pub fn reading_key(text: Str) -> Text {
     if not unicode.is_default_ignorable(char) { visible.push_char(char) }
   }
 
-  unicode.name_key(single_spaced(visible))
+  unicode.name_key(straightened(single_spaced(visible)))
 }
 
 fn single_spaced(text: Str) -> Text { unicode.words(text).join(" ") }

@@ -1,18 +1,19 @@
 // Looks in a memory for the words that a sister quotes from it.
 import unicode
+import ./memory
 
 // A stretch of a text, in bytes.
 pub data Span { start: Size, end: Size }
 
-fn folded(text: Str) -> Text { unicode.fold_full(unicode.nfd(text)) }
+fn folded(text: Str) -> Text { memory.straightened(unicode.fold_full(unicode.nfd(text))) }
 
 // A letter and its accents count as one.
 fn is_letter_or_digit(grapheme: Str) -> Bool {
   grapheme.chars.any(char => unicode.is_letter(char) or unicode.is_digit(char))
 }
 
-// Every place where the text has these words, in any case, with no letter or digit touching either
-// end. The places may overlap.
+// Every place where the text has these words, in any case and with straight or curly marks, and no
+// letter or digit touches either end. The places may overlap.
 pub fn whole_words(text: Str, words: Str) -> List<Span> {
   // Folding can change a letter's size, so each place where the words could start or end is kept
   // by its offset in the folded text, with its offset in the text itself.
