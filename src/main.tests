@@ -315,12 +315,68 @@ test "a card that misquoted us is made again from its seed with the same sisters
   })
 }
 
+fn too_full() -> CommandResult {
+  refusal(
+    "the memories are too long for the card, which holds about 300 letters "
+      + "(added and invented sentences count)"
+  )
+}
+
+test "a memory that fits only by itself is told that invented sentences count" with scenarios {
+  long = "On the second morning we all walked down to the harbour before breakfast, and watched "
+    + "the men pull in their nets while the gulls screamed overhead and Mama bargained for a "
+    + "basket of snapper that we carried home between us along the hot and dusty coast road "
+    + "through the village."
+  with_tool(() => {
+    expect run_command("--seed 5 --show tellings Ama Efua Abena -m '{long}' -a '{warm_water}'")
+      == too_full()
+  })
+}
+
+test "a long name of a place fits the round window, and is told as I typed it" with scenarios {
+  agreed = each("We all loved Weston-super-Mare.", "We saw Newcastle-under-Lyme.")
+  memories = [
+    "We saw [a turtle|a shark].",
+    "We lost [ Papa | Mum ]'s hat.",
+    "We danced [’til dawn|all night].",
+  ]
+
+  with_tool(() => {
+    expect tell(memories, 5, agreed) == tellings(
+      ["We saw a turtle.", "We lost Papa's hat.", "We danced ’til dawn."],
+      ["We saw a shark.", "We lost Mum's hat.", "We danced all night."],
+      agreed,
+    )
+  })
+}
+
+test "an --agreed that can't fit is refused with its longest word" with scenarios {
+  (agreed, longest) = each(
+    ("We loved Llanfairpwllgwyngyllgogerych.", "Llanfairpwllgwyngyllgogerych"),
+    (
+      "We all remember how very warm (“really!”) the water was, and how the sky went gold.",
+      "remember",
+    ),
+    (
+      "Weston-super-Mare, Bournemouth and Scarborough were all so warm that summer.",
+      "Weston-super-Mare",
+    ),
+    ("So {"!".repeat(40)}", "!".repeat(40)),
+  )
+
+  with_tool(() => {
+    expect run_command("--seed 5 -a '{agreed}'") == refusal(
+      "--agreed is too long for its small window, which holds about 60 letters: "
+        + "long words need more room, and its longest is \"{longest}\""
+    )
+  })
+}
+
 test "the added sentences take room on the card" with scenarios {
   long = "We " + "sang and ".repeat(10) + "sang"
   with_tool(() => {
     expect tell(["{long} [on|up].", "{long} [on|up].", "{long} [on|up]."]).exit_code == 0
-    expect tell(["{long} on.", "{long} on.", "{long} on."])
-      == refusal("the memories are too long for the card, which holds about 300 letters")
+    expect tell(["{long} on.", "{long} on.", "{long} on."]) == too_full()
   })
 }
 
@@ -369,7 +425,7 @@ test "a refusal for length gives a limit that I've really reached" (
     }
 
     // Long pieces leave the ends of rows empty, so the card can be full well before 300.
-    expect told == refusal("the memories are too long for the card, which holds about 300 letters")
+    expect told == too_full()
     expect memories.sum(text => text.size) >= 200
   })
 }
@@ -873,12 +929,11 @@ test "a corrected memory needs room for its versions, and none for an added sent
     with scenarios {
   long = "We " + "sang and ".repeat(10) + "sang"
   memories = ["{long} [on|up].", "{long} [on|up].", "{long} along."]
-  full = refusal("the memories are too long for the card, which holds about 300 letters")
   wordy = "Ama: along|along with everybody who had come down to the shore"
   with_tool(() => {
-    expect with_says(memories, []) == full
+    expect with_says(memories, []) == too_full()
     expect with_says(memories, ["Ama: along|up"]).exit_code == 0
-    expect with_says(memories, [wordy]) == blamed_on(full, wordy)
+    expect with_says(memories, [wordy]) == blamed_on(too_full(), wordy)
   })
 }
 
