@@ -29,6 +29,7 @@
 14. `--show cloths` names the cloths that the sheet and the preview really have.
 15. A known thing is corrected only where README.md says that it may be.
 16. No two holidays differ only in straight or curly marks.
+17. The round window shows all of `--agreed`, in order, however its lines break.
 
 ## Other rules
 - Each memory in turn gets the earliest pair that includes all who correct it and lets the rest
@@ -66,6 +67,8 @@
   is refused, and never cut short: about 300 letters of memories, 60 of `--agreed` or 35 of a name.
   The sentences that the program adds or invents count toward the 300. A version or a word is never
   broken across rows, so it can have about 60, and several long ones fill the card sooner.
+- The round window's lines may break after `-` or Unicode's hyphen (U+2010), but not between two of
+  them, nor after a dash or a non-breaking hyphen.
 - Three names that would be under 2.6 mm on one line get a line each on the back of the card.
 - Rows break at spaces and run from left to right. Letters that Times lacks need a font on the
   machine that prints the card, and are stretched or squeezed to an estimated width.

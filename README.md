@@ -48,6 +48,10 @@ Give up to three names, up to three memories and one `--agreed` sentence. It inv
   So the story reads "It rained all week. We smiled.", and the tellings have "We cheered." or "We
   sulked." Your words only get their spaces tidied and a first capital. The added sentence takes room
   on the card, and what doesn't fit is refused.
+- The round window holds about 60 letters of `--agreed`, and fewer if its words are long. Its lines
+  break at spaces. If it doesn't fit that way, they may also break after a hyphen, as in
+  "Weston-super-Mare", but not after one that begins a word, as in "-5". No hyphen is ever added, and
+  `--show tellings` keeps the sentence as you typed it.
 - Wherever words or names are looked for or compared, `'`, `‘` and `’` count as the same, and so do
   `"`, `“` and `”`. So `Papa’s` finds `Papa's`, and is no correction of it. Each is printed as you
   typed it. Other marks, such as `„`, `«` and `´`, match only themselves.
@@ -205,14 +209,14 @@ The cloths:
 
 ## What's only tested
 
-The scripts in test/ run the built program on 70 cards: invented ones, ones from known words, two
+The scripts in test/ run the built program on 72 cards: invented ones, ones from known words, two
 with `--says` in each of the six pairings, ten with `--wears`, and the fullest. They see its SVG
 through test/picture.py, a small model of what's painted over what, which takes each line of words as
 a box. Only test/paper.py and test/widths.py use a browser.
 
 - test/fold.py cuts out each sheet and folds it in all six orders. The cross stays in one piece, the
   words are upright and show whole even if a fold is 0.6 mm out, and each order reads as
-  `--show tellings` says. On 32 of the cards, the story arm and every order are also compared with
+  `--show tellings` says. On 34 of the cards, the story arm and every order are also compared with
   what was typed.
 - test/look.py looks at each sheet. No word is covered, cut, too small or off its patch, and each
   has a contrast of at least 4.5 to 1 with its ground. The lines to cut and fold along can be seen.

@@ -1,12 +1,12 @@
 // Where everything goes on the card: the rows of memories, and below them the top sister's name,
 // which leads to the round window with the thing that they all remember.
-import unicode/wrapping
 import ./cross
 import ./folding { Dispute, Sister, Spot }
 import ./geometry { Rect }
 import ./lettering { Font }
 import ./rows { Patch, Rows }
 import ./story { Story }
+import ./wrap
 
 // On the story arm, the agreed sentence is written on the sun.
 pub const sun = Rect { left: 616, top: 382, right: 828, bottom: 594 }
@@ -49,7 +49,9 @@ pub fn Layout.new(take story: Story) -> Layout {
   }
 
   arranged = rows.arrange(story) else fail TooLong.memories
-  sun_lines = fit_in_sun(story.agreed) else fail TooLong.agreed
+  sun_lines = fit_in_sun(story.agreed, :at_spaces)
+    else fit_in_sun(story.agreed, :after_hyphens_too)
+    else fail TooLong.agreed
   name_fonts = [fit_name(story.names[0]), fit_name(story.names[1]), fit_name(story.names[2])]
   Layout { story, rows: arranged, sun_lines, name_fonts }
 }
@@ -79,18 +81,19 @@ fn is_inside_sun(line: Line) -> Bool {
 }
 
 // Tries ever narrower lines in ever smaller type, until all their corners are inside the circle.
-fn fit_in_sun(sentence: Str) -> List<Line>? {
+fn fit_in_sun(sentence: Str, breaks: wrap.Breaks) -> List<Line>? {
   claim if result is some(lines) {
     every line in lines { line.font.size >= 22 and is_clear_of_the_cut(line) }
   }
 
+  ends = wrap.line_ends(sentence, breaks)
   for size in reverse 22..=38 {
     font = Font { face: :bold_italic, size }
 
     // Words that would cover more than the sun's whole square aren't worth wrapping.
     if font.width(sentence) * size > sun.width() * sun.height() { continue }
     for width in reverse sun.width() / 3..=sun.width() {
-      texts = wrapping.at_spaces(sentence, F64(width), word => F64(font.width(word)))
+      texts = wrap.lines(sentence, ends, font, width)
       first = sun.middle().y - (texts.size - 1) * size / 2
       lines =
         List.filled_by(texts.size, at => Line { text: texts[at], font, middle: first + at * size })

@@ -18,6 +18,11 @@ def tellings(*arguments):
     return {heading: telling.strip() for heading, telling in zip(lines[::3], lines[1::3])}
 
 
+def read_out(lines):
+    """Joins a card's lines. After a hyphen that ends a line, the word goes on with no space."""
+    return "".join(line if line.endswith("-") else line + " " for line in lines).removesuffix(" ")
+
+
 INVENTED = [("--seed", str(seed)) for seed in range(25)]
 
 ODD_LETTERS = (
@@ -77,7 +82,15 @@ def typed_card(seed):
     return Typed(("-s", str(seed), *names, *options, "-a", agreed), names, memories, agreed)
 
 
+def agreeing(card, agreed):
+    return card._replace(arguments=(*card.arguments[:-1], agreed), agreed=agreed)
+
+
+# These fit the round window only if their lines break after a hyphen.
+HYPHENATED = ["We all loved Weston-super-Mare.", "It was -5 in Newcastle-under-Lyme."]
+
 TYPED = [typed_card(seed) for seed in range(20)]
+TYPED += [agreeing(card, agreed) for card, agreed in zip(TYPED, HYPHENATED)]
 
 
 def said_card(seed, pairs, is_all_said):

@@ -98,8 +98,8 @@ def read(layers):
         assert not any(overlap(box, words.box) for box, _ in layers[-1].windows), words
     visible.sort(key=lambda item: (item[0] == 0, item[1].box.top, item[1].box.left))
     return (
-        " ".join(words.text for _, words in visible),
-        " ".join(words.text for depth, words in visible if depth == 0),
+        cards.read_out(words.text for _, words in visible),
+        cards.read_out(words.text for depth, words in visible if depth == 0),
     )
 
 

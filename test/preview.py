@@ -31,7 +31,7 @@ def read(preview, cell, colors):
         assert min(word.box) >= 0, word
         assert word.box.right <= preview.page.right and word.box.bottom <= preview.page.bottom, word
     visible.sort(key=lambda word: word.element in story)
-    return caption.text, " ".join(word.text for word in visible)
+    return caption.text, cards.read_out(word.text for word in visible)
 
 
 def check(*arguments):

@@ -1,0 +1,66 @@
+// Breaks a sentence into lines, for the round window.
+import unicode
+import ./lettering { Font }
+
+// Where a line may end.
+pub type Breaks = at_spaces | after_hyphens_too
+
+fn is_hyphen(char: Char) -> Bool { char is '-' | '\u{2010}' }
+
+// Returns each offset at which a line may end, after any space, and last the sentence's own end.
+// A hyphen that begins a word, as in "-5", stays with it, and two hyphens stay together.
+pub fn line_ends(sentence: Str, breaks: Breaks) -> List<Size> {
+  var ends = List<Size>(), previous = Char(' '), is_word_begun = false
+  for (at, char) in unicode.char_indices(sentence) {
+    is_after_hyphen = is_word_begun
+      and is_hyphen(previous)
+      and char != ' '
+      and not is_hyphen(char)
+      and unicode.char_width(char) > 0
+    if (at > 0 and previous == ' ') or (is_after_hyphen and breaks is :after_hyphens_too) {
+      ends.push(at)
+    }
+
+    is_word_begun =
+      char != ' ' and (is_word_begun or unicode.is_letter(char) or unicode.is_digit(char))
+    previous = char
+  }
+
+  ends + [sentence.size]
+}
+
+// Puts as much on each line as fits in `room`. A piece that's wider has a line to itself.
+pub fn lines(sentence: Str, ends: [Size], font: Font, room: Int) -> List<Text> {
+  space = font.width(" ")
+  var lines = List<Text>(), line_start = 0, piece_start = 0, used = 0
+  for end in ends {
+    piece = sentence[piece_start..end]
+    width = font.width(piece.trim_suffix(" "))
+    if piece_start > line_start and used + width > room {
+      lines.push(sentence[line_start..piece_start].trim_suffix(" "))
+      line_start = piece_start
+      used = 0
+    }
+
+    used += if piece.ends_with(" ") { width + space } else { width }
+    piece_start = end
+  }
+
+  lines.push(sentence[line_start..])
+  lines
+}
+
+// Shows each place where a line may end.
+fn marked(sentence: Str) -> Text {
+  font = Font { face: :plain, size: 22 }
+  lines(sentence, line_ends(sentence, :after_hyphens_too), font, 0).join("|")
+}
+
+test marked {
+  "We saw Weston-super-Mare." => "We|saw|Weston-|super-|Mare."
+  "It was -5 (-6) - or so."   => "It|was|-5|(-6)|-|or|so."
+  "Warm--so warm."            => "Warm--|so|warm."
+  "Pre- and post\u{2010}war." => "Pre-|and|post\u{2010}|war."
+  "A no\u{2011}go—area."      => "A|no\u{2011}go—area."
+  "A-\u{301}b."               => "A-\u{301}b."
+}
