@@ -69,6 +69,8 @@
   broken across rows, so it can have about 60, and several long ones fill the card sooner.
 - The round window's lines may break after `-` or Unicode's hyphen (U+2010), but not between two of
   them, nor after a dash or a non-breaking hyphen.
+- The longest word of a refused `--agreed` is the first with the most characters, without the marks
+  at its ends. "Weston-super-Mare" is one word there.
 - Three names that would be under 2.6 mm on one line get a line each on the back of the card.
 - Rows break at spaces and run from left to right. Letters that Times lacks need a font on the
   machine that prints the card, and are stretched or squeezed to an estimated width.

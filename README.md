@@ -51,7 +51,10 @@ Give up to three names, up to three memories and one `--agreed` sentence. It inv
 - The round window holds about 60 letters of `--agreed`, and fewer if its words are long. Its lines
   break at spaces. If it doesn't fit that way, they may also break after a hyphen, as in
   "Weston-super-Mare", but not after one that begins a word, as in "-5". No hyphen is ever added, and
-  `--show tellings` keeps the sentence as you typed it.
+  `--show tellings` keeps the sentence as you typed it. If it still doesn't fit, the refusal quotes
+  its longest word.
+- The card holds about 300 letters of memories, and the added and invented sentences count. So a long
+  memory may fit with one seed and not with another. Give all three, and the seed doesn't matter.
 - Wherever words or names are looked for or compared, `'`, `‘` and `’` count as the same, and so do
   `"`, `“` and `”`. So `Papa’s` finds `Papa's`, and is no correction of it. Each is printed as you
   typed it. Other marks, such as `„`, `«` and `´`, match only themselves.

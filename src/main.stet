@@ -2,6 +2,7 @@ import cli
 import io
 import random
 import system
+import unicode
 import ./folding { Dispute, Sister }
 import ./layout { Layout }
 import ./memory
@@ -145,16 +146,28 @@ fn too_wide_corrections(
   })
 }
 
+// The marks around a word aren't part of it, unless they're all that it has.
+fn longest_word(sentence: Str) -> Text {
+  words = unicode.words(sentence).map(word => {
+    bare = unicode.trim_where(word, char => unicode.is_punctuation_or_symbol(char))
+    if bare.is_empty() { word } else { bare }
+  })
+
+  words.max_by(word => unicode.grapheme_count(word)) else panic("a sentence has words")
+}
+
 fn lay_out(story: Story, corrections: Corrections) -> Layout {
   Layout(story) catch too_long {
     message = match too_long {
-      :memories => "the memories are too long for the card, which holds about 300 letters"
+      :memories => "the memories are too long for the card, which holds about 300 letters "
+        + "(added and invented sentences count)"
         + blaming(corrections.all)
       :row(dispute) =>
         "memory {Int(dispute) + 1} has a version or a word that's too long for one row, "
           + "which holds about 60 letters"
           + blaming(too_wide_corrections(story, dispute, corrections))
-      :agreed => "--agreed is too long for its small window, which holds about 60 letters"
+      :agreed => "--agreed is too long for its small window, which holds about 60 letters: "
+        + "long words need more room, and its longest is \"{longest_word(story.agreed)}\""
       :name(name) => "the name {name} is too long for its flap, which holds about 35 letters"
     }
 

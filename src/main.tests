@@ -354,11 +354,13 @@ test "an --agreed that can't fit is refused with its longest word" with scenario
   (agreed, longest) = each(
     ("We loved Llanfairpwllgwyngyllgogerych.", "Llanfairpwllgwyngyllgogerych"),
     (
-      "We all remember how very warm (“really!”) the water was, and how the sky went gold.",
+      "We all remember how very warm (“really!”) the water was, and how the sky went gold, "
+        + "and how long the walk home took.",
       "remember",
     ),
     (
-      "Weston-super-Mare, Bournemouth and Scarborough were all so warm that summer.",
+      "Weston-super-Mare, Bournemouth and Scarborough were all so warm that summer, "
+        + "and we swam at each.",
       "Weston-super-Mare",
     ),
     ("So {"!".repeat(40)}", "!".repeat(40)),
