@@ -432,6 +432,23 @@ test "a refusal for length gives a limit that I've really reached" (
   })
 }
 
+test "a memory whose words would run together at a mark is refused by its number" with scenarios {
+  typed = each(
+    "We danced[ ’til dawn| all night].",
+    "We [saw |loved ]'Jaws'.",
+    `We [read |lost ]"1984".`,
+    "[It was |It felt like ]-5 outside.",
+  )
+
+  memories = repeated("-m", ["We saw [a turtle|a shark].", typed])
+  with_tool(() => {
+    expect run_command("--seed 5 --show tellings Ama Efua Abena {memories} -a '{warm_water}'")
+      == refusal(
+        "memory 2 would lose a space that's inside its brackets: move the space outside, or remove it"
+      )
+  })
+}
+
 test "a memory without its stop is refused" with scenarios {
   with_tool(() => {
     expect run_command("--seed 1 --show tellings -m 'It rained all week'")
