@@ -157,6 +157,61 @@ test "the words stay apart, whichever side of a bracket their space is on" (
   expect told[1..] == versions.map(version => "{head} {version} {tail}")
 }
 
+table Stem | text: Str {
+  letters  | "til"
+  with_s   | "salem"
+  capital  | "S"
+  digits   | "90s"
+  s_digit  | "s4"
+  accented | "élan"
+  on_an_s  | "s\u{331}"
+  caseless | "海"
+}
+
+// The _ is a word that begins with a mark, and the ~ is the space before it.
+const spaces_inside_brackets: List<Text> = [
+  "We saw[~_| it] again.",
+  "We saw[ it|~_] again.",
+  "We saw[ it| them|~_] again.",
+  "We [saw~|met~]_ again.",
+  "We [saw~|met|did]_ again.",
+  "We [met|did|saw~]_ again.",
+]
+
+test "a space before a word that begins with a mark is kept, or else the memory is refused" {
+  word = each("'", "’", `"`, "-", "‘", "“", "(") + each(Stem.all).text
+  typed = each(spaces_inside_brackets).replace("_", word)
+  told = sentences(typed.replace("~", " ")) catch problem {
+    expect problem.message.contains("move the space outside")
+
+    // Either of those remedies works.
+    expect sentences(typed.replace("~", "")).has("We saw{word} again.")
+    expect sentences("We [saw|met] {word} again.").has("We saw {word} again.")
+    return
+  }
+
+  expect told.has("We saw {word} again.")
+}
+
+test "a space is still kept, or dropped, where no words would run together" {
+  (typed, told) = each(
+    ("We danced[ all night| 'til dawn].", "We danced 'til dawn."),
+    ("It was[ warm| -5].", "It was -5."),
+    (`We [read |lost ]"Emma".`, `We lost "Emma".`),
+    ("We [saw |loved ]‘Jaws’.", "We loved ‘Jaws’."),
+    ("We danced [ all night | ’til dawn ].", "We danced ’til dawn."),
+    ("We [ saw | loved ] 'Jaws'.", "We loved 'Jaws'."),
+    ("[ It was | ’Twas ] cold.", "’Twas cold."),
+    ("We lost [ Papa | Mum ]’s hat.", "We lost Mum’s hat."),
+    ("It was [ Papa | Mum ]'s.", "It was Mum's."),
+    ("We lost Papa[ again| ’s hat].", "We lost Papa’s hat."),
+    ("We lost the [ boys | twins ]' hats.", "We lost the twins' hats."),
+    ("We liked [ pre | post ]- and midwar art.", "We liked post- and midwar art."),
+  )
+
+  expect sentences(typed)[2] == told
+}
+
 // All that Unicode 17 has. The code goes by code points, and not by these names.
 const right_to_left_scripts: List<unicode.Script> = [
   :adlam,
