@@ -57,6 +57,8 @@
 - Whatever touches a memory's brackets, be it punctuation or a word, goes on the patch with the
   detail. A space just inside a bracket or beside a `|` is kept if it parts two words, as in
   `a goat[.| and a cow.]`. It's refused where it might only be padding, as in `un[happy | kind]`.
+- A space just inside the brackets isn't lost, and so isn't refused, if there's one just outside too,
+  or it begins the memory. A possessive has a small `s`, with no letter or digit after it.
 - Two names, or two sisters' versions, that differ only in case, invisible characters or straight
   and curly marks are refused.
 - Memories are refused if two orders would read the same, apart from the name on top. That can happen

@@ -37,6 +37,11 @@ Give up to three names, up to three memories and one `--agreed` sentence. It inv
 - A memory is a whole sentence, with its full stop. In its brackets go the story's version of a
   detail, and then two sisters' corrections. With only one correction, the elder of the two sides
   with the story.
+- Keep spaces outside the brackets. A memory is refused if one inside them would be dropped before
+  `'`, `’`, `"` or `-` with a letter or digit straight after, as in `We danced[ ’til dawn| all night].`
+  Move the space outside, or remove it. A possessive `'s` or `’s` isn't refused, so
+  `[ Papa | Mum ]'s` is "Mum's". Before other punctuation the space is dropped without a word, even
+  in `[saw |had ].5`.
 - Without brackets or a `--says`, the sisters correct [a thing that they know](#known-things), such
   as "the ferry" or "a goat", or else keep your memory whole and dispute a separate sentence after
   it. The memory's place picks that sentence, whatever the seed, and its versions are the story's,
@@ -246,6 +251,7 @@ a box. Only test/paper.py and test/widths.py use a browser.
 - Which colour a sister gets when her family is taken, for all 512 ways to choose, on two seeds.
 - A sentence is refused for any right-to-left letter in Unicode 17, and for no other letter.
 - The first capital changes one letter at most.
+- Which spaces inside brackets are kept, dropped or refused.
 - Straight and curly marks count as the same in names, versions, quoted words and whole holidays.
 - Where a known thing is corrected, for each of them after generated openings of up to four words.
 - A correction doesn't make one thing several in 149 sample sentences that need just one. The

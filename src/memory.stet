@@ -11,6 +11,7 @@ pub table Problem | message: Str {
   version_count   | "needs two or three versions in its brackets, with | between them"
   blank_version   | "has a blank version in its brackets"
   unclear_spaces  | "has a word that touches its brackets, so it can't have spaces all around a |"
+  lost_space      | "would lose a space that's inside its brackets: move the space outside, or remove it"
   no_disagreement | "gives both sisters the same version"
 }
 
@@ -178,6 +179,30 @@ fn space_after(choice: Str, suffix: Str) -> Str {
   if begins_with_mark(suffix, "{closing_marks}{joining_marks}\"'") { "" } else { " " }
 }
 
+// A letter and its accents count as one.
+pub fn is_letter_or_digit(grapheme: Str) -> Bool {
+  grapheme.chars.any(char => unicode.is_letter(char) or unicode.is_digit(char))
+}
+
+// A mark with a letter or a digit after it may begin a word, as in "’til" or "-5", or carry one on,
+// as in "’ll" or "-day". Only a possessive is sure to carry one on.
+fn may_begin_word(text: Str) -> Bool {
+  shown = unicode.graphemes(text).list()
+  [mark, next, ..] = shown else return false
+  is_possessive = mark is "'" | "’" and next == "s" and not is_letter_or_digit(shown.get(2) else "")
+  mark is "'" | "’" | `"` | "-" and is_letter_or_digit(next) and not is_possessive
+}
+
+// With no prefix, the version already has a space before it, or begins the memory.
+fn loses_a_space(prefix: Str, choice: Str, suffix: Str) -> Bool {
+  right = space_after(choice, suffix)
+  if choice.ends_with(" ") and right == "" and may_begin_word(suffix) { return true }
+  choice.starts_with(" ")
+    and prefix != ""
+    and space_before(prefix, choice) == ""
+    and may_begin_word("{choice.trim()}{right}{suffix}")
+}
+
 // Whatever touches the brackets, such as a comma, becomes part of each version, so that it isn't
 // left on a patch by itself.
 pub fn on_patch(head: Str, choice: Str, tail: Str) -> Text {
@@ -199,6 +224,7 @@ pub fn assemble(head: Str, choices: [Str; 3], tail: Str, is_padded: Bool = false
 
   (before, prefix) = unicode.split_suffix_where(head, char => char != ' ')
   (suffix, after) = unicode.split_prefix_where(tail, char => char != ' ')
+  if choices.any(choice => loses_a_space(prefix, choice, suffix)) { fail Problem.lost_space }
   keeps_a_space =
     choices.any(choice => space_before(prefix, choice) != "" or space_after(choice, suffix) != "")
   if is_padded and keeps_a_space { fail Problem.unclear_spaces }

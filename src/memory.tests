@@ -193,11 +193,24 @@ test "a space before a word that begins with a mark is kept, or else the memory 
   expect told.has("We saw {word} again.")
 }
 
+test "a space that would be dropped before such a word is refused, whatever would drop it" {
+  expect parse(
+    each(
+      "We had a [ three | four ]-day trip.",
+      "We saw ([ 'Jaws' | it ]).",
+      "It was sea-[ 'green' | blue ].",
+      "We danced[ ’| un]til dawn.",
+      `We read [ one | two ]"99".`,
+    )
+  ) fails :lost_space
+}
+
 test "a space is still kept, or dropped, where no words would run together" {
   (typed, told) = each(
     ("We danced[ all night| 'til dawn].", "We danced 'til dawn."),
     ("It was[ warm| -5].", "It was -5."),
     (`We [read |lost ]"Emma".`, `We lost "Emma".`),
+    (`We read [ one | two ]"9s".`, `We read two "9s".`),
     ("We [saw |loved ]‘Jaws’.", "We loved ‘Jaws’."),
     ("We danced [ all night | ’til dawn ].", "We danced ’til dawn."),
     ("We [ saw | loved ] 'Jaws'.", "We loved 'Jaws'."),

@@ -7,11 +7,6 @@ pub data Span { start: Size, end: Size }
 
 fn folded(text: Str) -> Text { memory.straightened(unicode.fold_full(unicode.nfd(text))) }
 
-// A letter and its accents count as one.
-fn is_letter_or_digit(grapheme: Str) -> Bool {
-  grapheme.chars.any(char => unicode.is_letter(char) or unicode.is_digit(char))
-}
-
 // Every place where the text has these words, in any case and with straight or curly marks, and no
 // letter or digit touches either end. The places may overlap.
 pub fn whole_words(text: Str, words: Str) -> List<Span> {
@@ -21,7 +16,7 @@ pub fn whole_words(text: Str, words: Str) -> List<Span> {
   var folded_text = "", offset = 0, is_after_word = false
   for grapheme in unicode.graphemes(text) {
     if not is_after_word { starts[folded_text.size] = offset }
-    is_after_word = is_letter_or_digit(grapheme)
+    is_after_word = memory.is_letter_or_digit(grapheme)
     if not is_after_word { ends[folded_text.size] = offset }
     folded_text.add(folded(grapheme))
     offset += grapheme.size
