@@ -1,9 +1,5 @@
 # Notes
 
-## Open question
-- May two sisters choose colours of one family, such as blue and green, or even the same colour? The
-  ticket for `--wears` doesn't say, so rule 6 stands, and they're refused.
-
 ## Rules that must always hold
 1. However the sisters are paired, the six folding orders tell six different holidays, and each pair
    disagrees about exactly one detail.
@@ -14,7 +10,7 @@
 5. Every telling reads as whole sentences, and none of my words is lost or runs off its patch. I
    answer for the grammar of what I type, and the program answers for what it adds.
 6. Each sister has a pattern and colours of her own. No two wear colours of one family: red and
-   pink; yellow and orange; or blue, teal and green.
+   pink; yellow and orange; or blue, teal and green. Two who choose from one family are refused.
 7. Unless a `--says` or the sisters' correction of a known thing changes it, a memory without
    brackets appears word for word, on the story arm and in all six tellings. They correct no known
    thing in a memory with a quotation mark or a `--says`.
