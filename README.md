@@ -196,8 +196,10 @@ The paper:
   rectangle that's meant to be solid paper. That the flap is cut outside it is only tested.
 - Each patch is wide enough for anyone's version, and each name fits the room for its tag, in type
   of 2.6 mm or more. The agreed sentence's lines stay 1 mm inside the round window, in type of
-  2.2 mm or more. All this goes by how the program measures Times, which is only tested. That those
-  lines spell the whole sentence, and that a patch is tall enough for its words, are only tested.
+  2.2 mm or more. All this goes by how the program measures Times, which is only tested. That a patch
+  is tall enough for its words is only tested.
+- However the agreed sentence's lines break, they have all of its characters but the spaces, once and
+  in order. That its spaces are kept, and where its lines may break, are only tested.
 
 The cloths:
 

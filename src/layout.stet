@@ -44,6 +44,9 @@ pub fn Layout.new(take story: Story) -> Layout {
     every line in result.sun_lines { line.font.size >= 22 and is_clear_of_the_cut(line) }
   }
 
+  // However its lines break, they have all of it, in order, and nothing more.
+  claim if succeeds { spells(result.sun_lines, result.story.agreed) }
+
   for dispute in Dispute.all {
     if rows.is_too_wide(story, dispute) { fail TooLong.row(dispute) }
   }
@@ -54,6 +57,10 @@ pub fn Layout.new(take story: Story) -> Layout {
     else fail TooLong.agreed
   name_fonts = [fit_name(story.names[0]), fit_name(story.names[1]), fit_name(story.names[2])]
   Layout { story, rows: arranged, sun_lines, name_fonts }
+}
+
+spec fn spells(lines: [Line], sentence: Str) -> Bool {
+  wrap.spelled(lines.map(line => line.text)) == wrap.unspaced(sentence.bytes)
 }
 
 // Lengths are doubled here, so that halving a line's width or height rounds nothing off.
@@ -85,6 +92,8 @@ fn fit_in_sun(sentence: Str, breaks: wrap.Breaks) -> List<Line>? {
   claim if result is some(lines) {
     every line in lines { line.font.size >= 22 and is_clear_of_the_cut(line) }
   }
+
+  claim if result is some(lines) { spells(lines, sentence) }
 
   ends = wrap.line_ends(sentence, breaks)
   for size in reverse 22..=38 {

@@ -29,11 +29,21 @@ pub fn line_ends(sentence: Str, breaks: Breaks) -> List<Size> {
   ends + [sentence.size]
 }
 
+// What a reader meets, leaving out the spaces, since a line's end can stand for one.
+pub spec fn unspaced(text: [u8]) -> [u8] { text.filter(byte => byte != ' ') }
+
+pub spec fn spelled(lines: [Text]) -> [u8] { lines.flat_map(line => unspaced(line.bytes)) }
+
 // Puts as much on each line as fits in `room`. A piece that's wider has a line to itself.
 pub fn lines(sentence: Str, ends: [Size], font: Font, room: Int) -> List<Text> {
+  claim spelled(result) == unspaced(sentence.bytes)
+
   space = font.width(" ")
   var lines = List<Text>(), line_start = 0, piece_start = 0, used = 0
   for end in ends {
+    invariant 0 <= line_start <= piece_start <= sentence.size
+    invariant spelled(lines) == unspaced(sentence.bytes[..line_start])
+
     piece = sentence[piece_start..end]
     width = font.width(piece.trim_suffix(" "))
     if piece_start > line_start and used + width > room {
