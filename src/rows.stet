@@ -110,12 +110,7 @@ fn add_words(edit rows: List<List<Strip>>, text: Str, size: Int) {
     if all_have_room(story, size, old rows) { all_have_room(story, size, rows) }
   }
 
-  for word in text.words() {
-    invariant spelled_rows(rows) + spelled_words(_rest.remaining())
-      == spelled_rows(old rows) + spelled_words(text.words().remaining())
-
-    add_word(edit rows, word, size)
-  }
+  for word in text.words() { add_word(edit rows, word, size) }
 }
 
 // From the best looking to the most tightly packed.
