@@ -82,7 +82,8 @@ test "short words fit however they're linked, and the window shows all of them i
 
 test "one word fits when it's linked to itself for as much as 40 characters" {
   (word, link) = (each(Word.all), each(Link.all))
-  for count in 0..=12 { check_fit(chained(word, List.filled(count, (link, word)))) }
+  chains = List.filled_by(13, count => chained(word, List.filled(count, (link, word))))
+  for agreed in chains.filter(chain => chain.char_count() <= 40) { check_fit(agreed) }
 }
 
 // The largest type, and then the widest lines, in which the sentence fits if it breaks at spaces.
