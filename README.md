@@ -38,10 +38,9 @@ Give up to three names, up to three memories and one `--agreed` sentence. It inv
   detail, and then two sisters' corrections. With only one correction, the elder of the two sides
   with the story.
 - Keep spaces outside the brackets. A memory is refused if one inside them would be dropped before
-  `'`, `’`, `"` or `-` with a letter or digit straight after, as in `We danced[ ’til dawn| all night].`
-  Move the space outside, or remove it. A possessive `'s` or `’s` isn't refused, so
-  `[ Papa | Mum ]'s` is "Mum's". Before other punctuation the space is dropped without a word, even
-  in `[saw |had ].5`.
+  `'`, `’`, `"` or `-` with a letter or digit straight after, as in `[saw |loved ]'Jaws'`. Move the
+  space outside, or remove it. A possessive `'s` or `’s` isn't refused, so `[ Papa | Mum ]'s` is
+  "Mum's". Nor is a space that's dropped before any other mark, so `[saw |had ].5` is "had.5".
 - Without brackets or a `--says`, the sisters correct [a thing that they know](#known-things), such
   as "the ferry" or "a goat", or else keep your memory whole and dispute a separate sentence after
   it. The memory's place picks that sentence, whatever the seed, and its versions are the story's,
