@@ -1,94 +1,51 @@
-// These tests run the real main on a simulated machine.
+// What the tests in command/ share. They run the real main on a simulated machine, and have a file
+// for each feature.
+import shlex
 import server/scenarios { CommandResult, read_file, run_command, write_file }
 
-fn with_tool(scene: fn()) { scenarios.run(main, autostart: false, scene) }
+pub fn with_tool(scene: fn()) { scenarios.run(main, autostart: false, scene) }
 
-const holiday = "-s 1 Ama Efua Abena -m 'We took [the ferry|a boat|a raft].' "
-  + "-m 'We met [a goat|two goats].' -m '[Dad|Mum|Nana] sang.' -a 'The water was warm.'"
+pub const warm_water = "The water was warm."
 
-fn refusal(message: Str) -> CommandResult {
-  CommandResult { exit_code: 2, stderr: "lastword: {message}\n" }
+// A command line. Unless a test says otherwise, it prints the tellings of Ama, Efua and Abena.
+pub data Command {
+  names: List<Text> = ["Ama", "Efua", "Abena"],
+  memories: List<Text> = [],
+  says: List<Text> = [],
+  wears: List<Text> = [],
+  agreed: Text? = warm_water,
+  seed: u32? = 1,
+  show: Text? = "tellings",
+  out: Text? = none,
 }
 
-test "six orders tell six holidays" with scenarios {
-  expected = """
-    Ama, then Efua, then Abena
-      We took a raft. We met two goats. Nana sang. Abena gets the last word: The water was warm.
+// The command with no arguments at all.
+pub const bare = Command { names: [], agreed: none, seed: none, show: none }
 
-    Ama, then Abena, then Efua
-      We took a raft. We met a goat. Nana sang. Efua gets the last word: The water was warm.
-
-    Efua, then Ama, then Abena
-      We took a boat. We met two goats. Nana sang. Abena gets the last word: The water was warm.
-
-    Efua, then Abena, then Ama
-      We took a boat. We met two goats. Mum sang. Ama gets the last word: The water was warm.
-
-    Abena, then Ama, then Efua
-      We took a raft. We met a goat. Mum sang. Efua gets the last word: The water was warm.
-
-    Abena, then Efua, then Ama
-      We took a boat. We met a goat. Mum sang. Ama gets the last word: The water was warm.
-
-    """
-  with_tool(() => {
-    expect run_command("{holiday} --show tellings") == CommandResult { stdout: expected }
-  })
+// Every word of this card is given, so nothing is invented.
+pub const holiday = Command {
+  memories: [
+    "We took [the ferry|a boat|a raft].",
+    "We met [a goat|two goats].",
+    "[Dad|Mum|Nana] sang.",
+  ],
 }
 
-test "a refusal says which words are at fault" with scenarios {
-  with_tool(() => {
-    expect run_command(holiday.replace("Efua", "ama")) == refusal("two sisters are both called ama")
-    expect run_command(holiday.replace("Abena", "A\u{200d}ma"))
-      == refusal("two sisters are both called A\u{200d}ma")
-    expect run_command(holiday.replace("Efua", "' '")) == refusal("name 2 is blank")
-    expect run_command(holiday.replace("Nana", "mum"))
-      == refusal("memory 3 gives both sisters the same version")
-    expect run_command(holiday.replace("warm.", "[warm|cold]."))
-      == refusal("--agreed can have only one version")
-    expect run_command(holiday.replace("warm.", "warm"))
-      == refusal("--agreed has to be a whole sentence that ends with . or ! or ?")
-  })
+pub fn Command.run(self) -> CommandResult {
+  var words = copy @names
+  for text in @memories { words.append(["-m", text]) }
+  for text in @says { words.append(["--says", text]) }
+  for text in @wears { words.append(["--wears", text]) }
+  if @agreed is some(text) { words.append(["--agreed", text]) }
+  if @seed is some(seed) { words.append(["--seed", "{seed}"]) }
+  if @show is some(view) { words.append(["--show", view]) }
+  if @out is some(file) { words.append(["-o", file]) }
+  run_command(shlex.join(words.map(word => word[..])))
 }
-
-test "memories that would run together into the same holiday twice are refused" with scenarios {
-  // Two orders would both read "We swam. We sang. We ate."
-  first = "We swam[.|. We sang.]"
-  with_tool(() => {
-    expect tell([first, "[We ate.|{each("We", "WE")} sang. We ate.]", "We [ran|hid]."])
-      == refusal("two folding orders would tell the same holiday")
-    expect tell([first, "[We ate.|We rang. We ate.]", "We [ran|hid]."]).exit_code == 0
-  })
-}
-
-test "a fourth sister or a fourth dispute is refused" with scenarios {
-  with_tool(() => {
-    expect run_command("{holiday} Esi").stderr.contains("only three sisters")
-    expect run_command("{holiday} -m 'We [ran|hid].'").stderr.contains("three disputed memories")
-    expect run_command("{holiday} {each("Esi", "-m 'We [ran|hid].'")}").exit_code == 2
-  })
-}
-
-test "a seed repeats an invented holiday" with scenarios {
-  with_tool(() => {
-    first = run_command("--seed 1")
-    expect first.exit_code == 0 and run_command("--seed 1") == first
-    expect run_command("--seed 2").stdout != first.stdout
-  })
-}
-
-test "the sisters correct a memory that has no brackets" with scenarios {
-  with_tool(() => {
-    printed = run_command("-m 'We took the ferry.' -m 'We met a goat.' --show tellings").stdout
-    expect printed.contains("We took a fishing boat. We met two goats.")
-  })
-}
-
-const warm_water = "The water was warm."
 
 // What Ama, Efua and Abena's card prints, given each memory as its elder and younger sister tell
 // it.
-fn tellings(elder: [Str; 3], younger: [Str; 3], agreed: Str = warm_water) -> CommandResult {
+pub fn tellings(elder: [Str; 3], younger: [Str; 3], agreed: Str = warm_water) -> CommandResult {
   ending = "gets the last word: {agreed}"
   stdout = """
     Ama, then Efua, then Abena
@@ -111,6 +68,53 @@ fn tellings(elder: [Str; 3], younger: [Str; 3], agreed: Str = warm_water) -> Com
 
     """
   CommandResult { stdout }
+}
+
+pub fn refusal(message: Str) -> CommandResult {
+  CommandResult { exit_code: 2, stderr: "lastword: {message}\n" }
+}
+
+// The same refusal, when it ends by quoting a --says.
+pub fn blamed_on(refused: CommandResult, typed: Str) -> CommandResult {
+  CommandResult { ..refused, stderr: "{refused.stderr.trim()}, with --says \"{typed}\"\n" }
+}
+
+fn too_full() -> CommandResult {
+  refusal(
+    "the memories are too long for the card, which holds about 300 letters "
+      + "(added and invented sentences count)"
+  )
+}
+
+fn too_wide(number: Int) -> CommandResult {
+  refusal(
+    "memory {number} has a version or a word that's too long for one row, which holds about 60 letters"
+  )
+}
+
+test "memories that would run together into the same holiday twice are refused" with scenarios {
+  // Two orders would both read "We swam. We sang. We ate."
+  first = "We swam[.|. We sang.]"
+  with_tool(() => {
+    expect tell([first, "[We ate.|{each("We", "WE")} sang. We ate.]", "We [ran|hid]."])
+      == refusal("two folding orders would tell the same holiday")
+    expect tell([first, "[We ate.|We rang. We ate.]", "We [ran|hid]."]).exit_code == 0
+  })
+}
+
+test "a seed repeats an invented holiday" with scenarios {
+  with_tool(() => {
+    first = run_command("--seed 1")
+    expect first.exit_code == 0 and run_command("--seed 1") == first
+    expect run_command("--seed 2").stdout != first.stdout
+  })
+}
+
+test "the sisters correct a memory that has no brackets" with scenarios {
+  with_tool(() => {
+    printed = run_command("-m 'We took the ferry.' -m 'We met a goat.' --show tellings").stdout
+    expect printed.contains("We took a fishing boat. We met two goats.")
+  })
 }
 
 fn one_argument(text: Str) -> Text { "'" + text.replace("'", `'"'"'`) + "'" }
@@ -315,13 +319,6 @@ test "a card that misquoted us is made again from its seed with the same sisters
   })
 }
 
-fn too_full() -> CommandResult {
-  refusal(
-    "the memories are too long for the card, which holds about 300 letters "
-      + "(added and invented sentences count)"
-  )
-}
-
 test "a memory that fits only by itself is told that invented sentences count" with scenarios {
   long = "On the second morning we all walked down to the harbour before breakfast, and watched "
     + "the men pull in their nets while the gulls screamed overhead and Mama bargained for a "
@@ -380,12 +377,6 @@ test "the added sentences take room on the card" with scenarios {
     expect tell(["{long} [on|up].", "{long} [on|up].", "{long} [on|up]."]).exit_code == 0
     expect tell(["{long} on.", "{long} on.", "{long} on."]) == too_full()
   })
-}
-
-fn too_wide(number: Int) -> CommandResult {
-  refusal(
-    "memory {number} has a version or a word that's too long for one row, which holds about 60 letters"
-  )
 }
 
 test "a version that's wider than the card is named as the fault" with scenarios {
@@ -513,27 +504,6 @@ test "names may be in any script, and sentences in any that runs left to right" 
   })
 }
 
-test "the sheet is printed, or saved" with scenarios {
-  with_tool(() => {
-    printed = run_command("--seed 1").stdout
-    expect printed.starts_with("<svg ") and printed.ends_with("</svg>\n")
-    expect run_command("--seed 1 -o card.svg") == CommandResult {}
-    expect read_file("card.svg") == printed
-    expect run_command("-o nowhere/card.svg").exit_code == 1
-  })
-}
-
-test "a saved card replaces a file, and a refused one leaves it alone" with scenarios {
-  older = "An older and much longer file.\n".repeat(100)
-  with_tool(() => {
-    write_file("card.txt", older)
-    expect run_command("Ama ama -o card.txt").exit_code == 2
-    expect read_file("card.txt") == older
-    expect run_command("{holiday} --show tellings -o card.txt") == CommandResult {}
-    expect read_file("card.txt") == run_command("{holiday} --show tellings").stdout
-  })
-}
-
 test "words that don't fit are refused, and nothing is saved" with scenarios {
   long = "Very ".repeat(90) + "long."
   with_tool(() => {
@@ -546,16 +516,6 @@ test "words that don't fit are refused, and nothing is saved" with scenarios {
   })
 }
 
-test "the preview stacks the story and three flaps in each order" with scenarios {
-  with_tool(() => {
-    printed = run_command("{holiday} --show folded").stdout
-    expect printed.count("#folded-") == 6 * 4
-    (above, _) = printed.cut_text(">Efua, then Abena, then Ama<")
-    stack = above.split_text("#folded-").list().last_items(4).map(part => part.cut('\'').0)
-    expect stack == ["left", "right", "bottom", "top"]
-  })
-}
-
 test "the sheet names the sisters, and the seed that makes it again" with scenarios {
   with_tool(() => {
     printed = run_command("Ama Efua Abena").stdout
@@ -565,58 +525,11 @@ test "the sheet names the sisters, and the seed that makes it again" with scenar
   })
 }
 
-test "names that are too long for one line on the back get a line each" with scenarios {
-  names = ["Oluwafunmilayo Williams-Owusu", "Maria de los Angeles", "Alexandra Featherstonehaugh"]
-  with_tool(() => {
-    printed = run_command("-s 1 '{names[0]}' '{names[1]}' '{names[2]}'").stdout
-    expect printed.contains(">{names[0]},<") and printed.contains(">and {names[2]}<")
-    expect printed.count(">{names[1]}<") == 2
-  })
-}
-
 test "a seed that the program chose is reported, so that a preview can be printed" with scenarios {
   with_tool(() => {
     first = run_command("--show tellings")
     option = first.stderr.trim_prefix("lastword: to make this card again, add ").trim()
     expect run_command("--show tellings {option}") == CommandResult { stdout: first.stdout }
-  })
-}
-
-test "each sister is shown her two memories, whole as she tells them" with scenarios {
-  memories = "-m 'We saw [a turtle|a shark].' -m 'We met a goat.' -m 'It rained all week.'"
-  stdout = """
-    Ama
-      against Efua: We saw a turtle.
-      against Abena: It rained all week. We still laugh about it.
-
-    Efua
-      against Ama: We saw a shark.
-      against Abena: We met two goats.
-
-    Abena
-      against Efua: We met a small donkey.
-      against Ama: It rained all week. We still argue about it.
-
-    """
-  with_tool(() => {
-    expect run_command("--seed 1 --show sisters Ama Efua Abena {memories} -a '{warm_water}'")
-      == CommandResult { stdout }
-  })
-}
-
-test "the views of the sisters and their cloths refuse what the sheet does" with scenarios {
-  long = "Very ".repeat(90) + "long."
-  options = each(
-    "Ama ama",
-    "'{long}'",
-    "-m '{long}'",
-    "-a '{long}'",
-    "-m 'We swam[.|. We sang.]' -m '[We ate.|We sang. We ate.]'",
-  )
-
-  with_tool(() => {
-    refused = run_command("-s 1 {options} --show {each("sisters", "cloths")}")
-    expect refused.exit_code == 2 and refused == run_command("-s 1 {options}")
   })
 }
 
@@ -927,10 +840,6 @@ test "wherever words or names are looked for, only the curl of a mark is ignored
       expect given == wanted or not result.stdout.contains(wanted)
     }
   })
-}
-
-fn blamed_on(refused: CommandResult, typed: Str) -> CommandResult {
-  CommandResult { ..refused, stderr: "{refused.stderr.trim()}, with --says \"{typed}\"\n" }
 }
 
 test "a --says is quoted if its own words are too wide for a row" with scenarios {
