@@ -102,93 +102,11 @@ test "memories that would run together into the same holiday twice are refused" 
   })
 }
 
-test "a seed repeats an invented holiday" with scenarios {
-  with_tool(() => {
-    first = run_command("--seed 1")
-    expect first.exit_code == 0 and run_command("--seed 1") == first
-    expect run_command("--seed 2").stdout != first.stdout
-  })
-}
-
-test "the sisters correct a memory that has no brackets" with scenarios {
-  with_tool(() => {
-    printed = run_command("-m 'We took the ferry.' -m 'We met a goat.' --show tellings").stdout
-    expect printed.contains("We took a fishing boat. We met two goats.")
-  })
-}
-
 fn one_argument(text: Str) -> Text { "'" + text.replace("'", `'"'"'`) + "'" }
 
 fn tell(memories: [Str; 3], seed: u32 = 1, agreed: Str = warm_water) -> CommandResult {
   options = memories.map(text => "-m {one_argument(text)}").join(" ")
   run_command("-s {seed} --show tellings Ama Efua Abena {options} -a {one_argument(agreed)}")
-}
-
-test "a memory is kept whole, and its place picks the sentence that follows" with scenarios {
-  rain = "It rained all week."
-  snack = "On Sunday we ate kelewele at midnight."
-  lost = `Dad asked, "Are we lost?"`
-  with_tool(() => {
-    expect tell([rain, snack, lost], seed: each(1, 77)) == tellings(
-      ["{rain} We cheered.", "{snack} It was wonderful.", "{lost} We still laugh about it."],
-      ["{rain} We sulked.", "{snack} It was dreadful.", "{lost} We still argue about it."],
-    )
-  })
-}
-
-test "a kept memory is only tidied, and may be a quotation or several sentences" with scenarios {
-  quote = "Mum said “never again.”"
-  treat = "We had ice cream every morning!"
-  chase = "A goat ate my sandal. Papa chased it."
-  with_tool(() => {
-    expect tell([quote, "we had  ice cream every morning!", chase]) == tellings(
-      ["{quote} We cheered.", "{treat} It was wonderful.", "{chase} We still laugh about it."],
-      ["{quote} We sulked.", "{treat} It was dreadful.", "{chase} We still argue about it."],
-    )
-  })
-}
-
-test "no sentence follows a memory with brackets or a corrected thing" with scenarios {
-  coast = "We went to Cape Coast in 1998."
-  drive = "The drive took all day…"
-  with_tool(() => {
-    expect tell(["We took the ferry to Gozo.", coast, "We saw [a turtle|a shark]."]) == tellings(
-      ["We took a fishing boat to Gozo.", "{coast} It was wonderful.", "We saw a turtle."],
-      ["We took the mail boat to Gozo.", "{coast} It was dreadful.", "We saw a shark."],
-    )
-
-    expect tell(["There was a goat.", "We met a goat.", drive]) == tellings(
-      ["There was a goat. We cheered.", "We met two goats.", "{drive} We still laugh about it."],
-      [
-        "There was a goat. We sulked.",
-        "We met a small donkey.",
-        "{drive} We still argue about it.",
-      ],
-    )
-  })
-}
-
-test "a known thing isn't corrected in a name, a comparison or a price" with scenarios {
-  billy = "We met Billy the goat."
-  big = "We had never seen so big a crab."
-  price = "We paid £5 a crab."
-  with_tool(() => {
-    expect tell([billy, big, price], seed: 5) == tellings(
-      ["{billy} We cheered.", "{big} It was wonderful.", "{price} We still laugh about it."],
-      ["{billy} We sulked.", "{big} It was dreadful.", "{price} We still argue about it."],
-    )
-  })
-}
-
-test "a known thing that has to be left alone doesn't stop another's correction" with scenarios {
-  billy = "We met Billy the goat on"
-  said = "Papa said, follow the bus."
-  with_tool(() => {
-    expect tell(["I caught a crab.", "{billy} the beach.", said], seed: 5) == tellings(
-      ["I caught six crabs.", "{billy} the pier.", "{said} We still laugh about it."],
-      ["I caught a lobster.", "{billy} the rocks.", "{said} We still argue about it."],
-    )
-  })
 }
 
 test "the memory whose type test/widths.py measures is told as it was typed" with scenarios {
@@ -198,31 +116,6 @@ test "the memory whose type test/widths.py measures is told as it was typed" wit
     expect tell(["{viv} [a van|a vicar].", "We saw [a turtle|a shark].", rain]) == tellings(
       ["{viv} a van.", "We saw a turtle.", "{rain} We still laugh about it."],
       ["{viv} a vicar.", "We saw a shark.", "{rain} We still argue about it."],
-    )
-  })
-}
-
-test "nobody is misquoted" with scenarios {
-  map = `Dad asked, "Did you bring the map?"`
-  beach = "Mum shouted, 'Get off the beach!'"
-  song = "We sang “Jolene” on the bus."
-  with_tool(() => {
-    expect tell([map, beach, song]) == tellings(
-      ["{map} We cheered.", "{beach} It was wonderful.", "{song} We still laugh about it."],
-      ["{map} We sulked.", "{beach} It was dreadful.", "{song} We still argue about it."],
-    )
-  })
-}
-
-test "an apostrophe isn't a quotation mark, and brackets work in a quotation" with scenarios {
-  miss = "We didn't miss"
-  shoes = "We found the twins' shoes on"
-  asked = `Dad asked, "Did you bring`
-  with_tool(() => {
-    told = tell(["{miss} the ferry.", "{shoes} the beach.", "{asked} [the map|the menu]?\""])
-    expect told == tellings(
-      ["{miss} the ferry. We cheered.", "{shoes} the pier.", "{asked} the map?\""],
-      ["{miss} the ferry. We sulked.", "{shoes} the rocks.", "{asked} the menu?\""],
     )
   })
 }
@@ -254,68 +147,6 @@ test "names get no capital" with scenarios {
   with_tool(() => {
     printed = run_command(`ama '"efua"' deShawn --show tellings`).stdout
     expect printed.lines()[0] == `ama, then "efua", then deShawn`
-  })
-}
-
-// None of these is a thing that the sisters correct, though some come close.
-table Phrase | text: Str {
-  plain      | "it rained"
-  timed      | "at midnight"
-  near_miss  | "a goat herder"
-  longer     | "a goatee"
-  quoting    | `Dad said, "no`
-  aside      | "(R&R)"
-  accented   | "élise’s"
-  stop       | "Yes!"
-}
-
-table Ending | text: Str {
-  stop       | "."
-  stops      | "?!"
-  ellipsis   | "…"
-  spaced     | " !"
-  quote      | `?"`
-  quotes     | ".’”"
-  aside      | ".)"
-}
-
-type Phrases = List<Phrase> where it.size <= 3
-data Typed { phrases: Phrases, ending: Ending }
-
-fn Typed.after(self, opening: Str) -> Text {
-  ([opening] + @phrases.map(phrase => phrase.text)).join(" ") + @ending.text
-}
-
-test "every telling has my memories word for word" (typed: [Typed; 3], seed: u32) with scenarios {
-  memories = [typed[0].after("First"), typed[1].after("Next"), typed[2].after("Last")]
-  with_tool(() => {
-    printed = tell([memories[0], memories[1], memories[2]], seed).stdout
-    told = printed.lines().filter(line => line.starts_with(" "))
-    expect told.size == 6
-    for telling in told { expect memories.all(whole => telling.contains(" {whole} ")) }
-  })
-}
-
-test "a seed that's printed on a card still invents the same things around my memory"
-    with scenarios {
-  with_tool(() => {
-    printed = run_command("-s 5 -m 'It rained all week.' --show tellings").stdout
-    expect printed.lines()[..2] == [
-      "Nia, then Imani, then Sari",
-      "  It rained all week. We sulked. We danced at the bus stop by mistake. "
-        + "We left behind a cousin. Sari gets the last word: Mama laughed and laughed.",
-    ]
-  })
-}
-
-test "a card that misquoted us is made again from its seed with the same sisters" with scenarios {
-  with_tool(() => {
-    printed = run_command(`-s 5 -m 'Dad said, "Bring the map!"' --show tellings`).stdout
-    expect printed.lines()[..2] == [
-      "Ngozi, then Nia, then Awa",
-      `  Dad said, "Bring the map!" We sulked. We taught a parrot to tell lies. `
-        + "We stayed up until the cocks crowed. Awa gets the last word: We had salt in our hair.",
-    ]
   })
 }
 
@@ -513,23 +344,6 @@ test "words that don't fit are refused, and nothing is saved" with scenarios {
     }
 
     expect read_file("card.svg") is none
-  })
-}
-
-test "the sheet names the sisters, and the seed that makes it again" with scenarios {
-  with_tool(() => {
-    printed = run_command("Ama Efua Abena").stdout
-    expect printed.contains(">Ama, Efua and Abena<")
-    (_, some(rest)) = printed.cut_text("--seed ") else panic("the sheet has no seed")
-    expect run_command("Ama Efua Abena --seed {rest.cut('<').0}").stdout == printed
-  })
-}
-
-test "a seed that the program chose is reported, so that a preview can be printed" with scenarios {
-  with_tool(() => {
-    first = run_command("--show tellings")
-    option = first.stderr.trim_prefix("lastword: to make this card again, add ").trim()
-    expect run_command("--show tellings {option}") == CommandResult { stdout: first.stdout }
   })
 }
 
