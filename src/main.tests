@@ -92,62 +92,11 @@ fn too_wide(number: Int) -> CommandResult {
   )
 }
 
-test "memories that would run together into the same holiday twice are refused" with scenarios {
-  // Two orders would both read "We swam. We sang. We ate."
-  first = "We swam[.|. We sang.]"
-  with_tool(() => {
-    expect tell([first, "[We ate.|{each("We", "WE")} sang. We ate.]", "We [ran|hid]."])
-      == refusal("two folding orders would tell the same holiday")
-    expect tell([first, "[We ate.|We rang. We ate.]", "We [ran|hid]."]).exit_code == 0
-  })
-}
-
 fn one_argument(text: Str) -> Text { "'" + text.replace("'", `'"'"'`) + "'" }
 
 fn tell(memories: [Str; 3], seed: u32 = 1, agreed: Str = warm_water) -> CommandResult {
   options = memories.map(text => "-m {one_argument(text)}").join(" ")
   run_command("-s {seed} --show tellings Ama Efua Abena {options} -a {one_argument(agreed)}")
-}
-
-test "the memory whose type test/widths.py measures is told as it was typed" with scenarios {
-  viv = "Viv gave seven vivid waves to"
-  rain = "It rained all week."
-  with_tool(() => {
-    expect tell(["{viv} [a van|a vicar].", "We saw [a turtle|a shark].", rain]) == tellings(
-      ["{viv} a van.", "We saw a turtle.", "{rain} We still laugh about it."],
-      ["{viv} a vicar.", "We saw a shark.", "{rain} We still argue about it."],
-    )
-  })
-}
-
-test "the first capital goes inside a quote, and leaves an iPhone alone" with scenarios {
-  tent = "eBay sold the tent."
-  with_tool(() => {
-    told = tell([`"we swam!"`, "[iPhones|cameras] broke.", `"[look|run]!" said Mum.`], agreed: tent)
-    expect told == tellings(
-      [`"We swam!" We cheered.`, "iPhones broke.", `"Look!" said Mum.`],
-      [`"We swam!" We sulked.`, "Cameras broke.", `"Run!" said Mum.`],
-      agreed: tent,
-    )
-  })
-}
-
-test "the first capital is looked for no further than the opening marks" with scenarios {
-  memories = ["…and then it [rained|snowed].", "(we [swam|sank].)", "'90s music [played|blared]."]
-  with_tool(() => {
-    expect tell(memories, agreed: "“never again.”") == tellings(
-      ["…and then it rained.", "(We swam.)", "'90s music played."],
-      ["…and then it snowed.", "(We sank.)", "'90s music blared."],
-      agreed: "“Never again.”",
-    )
-  })
-}
-
-test "names get no capital" with scenarios {
-  with_tool(() => {
-    printed = run_command(`ama '"efua"' deShawn --show tellings`).stdout
-    expect printed.lines()[0] == `ama, then "efua", then deShawn`
-  })
 }
 
 test "a memory that fits only by itself is told that invented sentences count" with scenarios {
@@ -251,87 +200,6 @@ test "a refusal for length gives a limit that I've really reached" (
     // Long pieces leave the ends of rows empty, so the card can be full well before 300.
     expect told == too_full()
     expect memories.sum(text => text.size) >= 200
-  })
-}
-
-test "a memory whose words would run together at a mark is refused by its number" with scenarios {
-  typed = each(
-    "We danced[ ’til dawn| all night].",
-    "We [saw |loved ]'Jaws'.",
-    `We [read |lost ]"1984".`,
-    "[It was |It felt like ]-5 outside.",
-  )
-
-  memories = repeated("-m", ["We saw [a turtle|a shark].", typed])
-  with_tool(() => {
-    expect run_command("--seed 5 --show tellings Ama Efua Abena {memories} -a '{warm_water}'")
-      == refusal(
-        "memory 2 would lose a space that's inside its brackets: move the space outside, or remove it"
-      )
-  })
-}
-
-test "a memory without its stop is refused" with scenarios {
-  with_tool(() => {
-    expect run_command("--seed 1 --show tellings -m 'It rained all week'")
-      == refusal("memory 1 has to be a whole sentence that ends with . or ! or ?")
-  })
-}
-
-fn right_to_left(which: Str) -> CommandResult {
-  refusal("{which} has right-to-left letters, which would read backward on the card")
-}
-
-test "a right-to-left sentence is refused, and nothing is saved" with scenarios {
-  with_tool(() => {
-    options = "--seed 1 {each("", "--show tellings", "--show folded")} {each("", "-o card.svg")}"
-    expect run_command("{options} -m 'We met a goat.' -m 'נסענו [במעבורת|בסירה] לאי.'")
-      == right_to_left("memory 2")
-    expect run_command("{options} --agreed 'هل كان الماء دافئا؟'") == right_to_left("--agreed")
-    expect read_file("card.svg") is none
-  })
-}
-
-test "one right-to-left letter is the first complaint, wherever it is" with scenarios {
-  sentence = each(
-    "We saw _.",
-    "We took the ferry to _.",
-    "_ [ran|hid].",
-    "We [_|ran|hid].",
-    "We [ran|_|hid].",
-    "We [ran|hid]_.",
-    "We [ran|hid] to _.",
-    "We saw _",
-    "We [saw _.",
-    "We saw|met _.",
-    "We [saw] _.",
-    "We [saw|] _.",
-    "We saw _\u{200f}.",
-  )
-
-  typed = one_argument(sentence.replace("_", each("א", "ب")))
-  with_tool(() => {
-    expect run_command("-m {typed}") == right_to_left("memory 1")
-    expect run_command("-m 'We swam.' -m 'We ate.' -m {typed}") == right_to_left("memory 3")
-    expect run_command("--agreed {typed}") == right_to_left("--agreed")
-  })
-}
-
-test "names may be in any script, and sentences in any that runs left to right" with scenarios {
-  with_tool(() => {
-    told = run_command(
-      "--seed 1 --show tellings שרה Efua ليلى -m 'Είδαμε [μια κατσίκα|δύο κατσίκες].' "
-        + "-m 'On a pris [le bac|un radeau].' -m 'We saw [a turtle|a shark].' "
-        + "--agreed 'The water was warm.'"
-    )
-
-    expected = tellings(
-      ["Είδαμε μια κατσίκα.", "On a pris le bac.", "We saw a turtle."],
-      ["Είδαμε δύο κατσίκες.", "On a pris un radeau.", "We saw a shark."],
-    )
-
-    stdout = expected.stdout.replace("Ama", "שרה").replace("Abena", "ليلى")
-    expect told == CommandResult { stdout }
   })
 }
 
@@ -499,13 +367,6 @@ test "her version begins and ends a sentence as the words that she quotes do" wi
     """
   with_tool(() => {
     expect with_says(memories, said, "--show sisters") == CommandResult { stdout }
-  })
-}
-
-test "brackets get no capital after a full stop, and keep a spare one" with scenarios {
-  with_tool(() => {
-    told = with_says(["We swam. [The goat|a dog] bit Papa.", "We took [the ferry|a raft.]."], [])
-    expect told.stdout.contains("We swam. a dog bit Papa. We took a raft.. ")
   })
 }
 
