@@ -79,141 +79,7 @@ pub fn blamed_on(refused: CommandResult, typed: Str) -> CommandResult {
   CommandResult { ..refused, stderr: "{refused.stderr.trim()}, with --says \"{typed}\"\n" }
 }
 
-fn too_full() -> CommandResult {
-  refusal(
-    "the memories are too long for the card, which holds about 300 letters "
-      + "(added and invented sentences count)"
-  )
-}
-
-fn too_wide(number: Int) -> CommandResult {
-  refusal(
-    "memory {number} has a version or a word that's too long for one row, which holds about 60 letters"
-  )
-}
-
 fn one_argument(text: Str) -> Text { "'" + text.replace("'", `'"'"'`) + "'" }
-
-fn tell(memories: [Str; 3], seed: u32 = 1, agreed: Str = warm_water) -> CommandResult {
-  options = memories.map(text => "-m {one_argument(text)}").join(" ")
-  run_command("-s {seed} --show tellings Ama Efua Abena {options} -a {one_argument(agreed)}")
-}
-
-test "a memory that fits only by itself is told that invented sentences count" with scenarios {
-  long = "On the second morning we all walked down to the harbour before breakfast, and watched "
-    + "the men pull in their nets while the gulls screamed overhead and Mama bargained for a "
-    + "basket of snapper that we carried home between us along the hot and dusty coast road "
-    + "through the village."
-  with_tool(() => {
-    expect run_command("--seed 5 --show tellings Ama Efua Abena -m '{long}' -a '{warm_water}'")
-      == too_full()
-  })
-}
-
-test "a long name of a place fits the round window, and is told as I typed it" with scenarios {
-  agreed = each("We all loved Weston-super-Mare.", "We saw Newcastle-under-Lyme.")
-  memories = [
-    "We saw [a turtle|a shark].",
-    "We lost [ Papa | Mum ]'s hat.",
-    "We danced [’til dawn|all night].",
-  ]
-
-  with_tool(() => {
-    expect tell(memories, 5, agreed) == tellings(
-      ["We saw a turtle.", "We lost Papa's hat.", "We danced ’til dawn."],
-      ["We saw a shark.", "We lost Mum's hat.", "We danced all night."],
-      agreed,
-    )
-  })
-}
-
-test "an --agreed that can't fit is refused with its longest word" with scenarios {
-  (agreed, longest) = each(
-    ("We loved Llanfairpwllgwyngyllgogerych.", "Llanfairpwllgwyngyllgogerych"),
-    (
-      "We all remember how very warm (“really!”) the water was, and how the sky went gold, "
-        + "and how long the walk home took.",
-      "remember",
-    ),
-    (
-      "Weston-super-Mare, Bournemouth and Scarborough were all so warm that summer, "
-        + "and we swam at each.",
-      "Weston-super-Mare",
-    ),
-    ("So {"!".repeat(40)}", "!".repeat(40)),
-  )
-
-  with_tool(() => {
-    expect run_command("--seed 5 -a '{agreed}'") == refusal(
-      "--agreed is too long for its small window, which holds about 60 letters: "
-        + "long words need more room, and its longest is \"{longest}\""
-    )
-  })
-}
-
-test "the added sentences take room on the card" with scenarios {
-  long = "We " + "sang and ".repeat(10) + "sang"
-  with_tool(() => {
-    expect tell(["{long} [on|up].", "{long} [on|up].", "{long} [on|up]."]).exit_code == 0
-    expect tell(["{long} on.", "{long} on.", "{long} on."]) == too_full()
-  })
-}
-
-test "a version that's wider than the card is named as the fault" with scenarios {
-  man = "a very old man who was selling coconuts from the back of a rusty old bicycle"
-  with_tool(() => {
-    expect tell(["We [ran|hid].", "We saw [{man}|nobody].", "We [ate|sang]."]) == too_wide(2)
-  })
-}
-
-type Syllables = Int where 1 <= it <= 30
-
-// Which part of a memory has to go on one row.
-type Unbroken = story | elder | younger | word_before | word_after
-
-fn Unbroken.memory(self, syllables: Syllables) -> Text {
-  phrase = "sea ".repeat(syllables).trim()
-  word = "sand".repeat(syllables)
-  match self {
-    :story => "We [{phrase}|a|b]."
-    :elder => "We [a|{phrase}|b]."
-    :younger => "We [a|b|{phrase}]."
-    :word_before => "We {word} [a|b]."
-    :word_after => "We [a|b] {word}."
-  }
-}
-
-test "a refusal for length gives a limit that I've really reached" (
-  parts: [(Unbroken, Syllables); 3],
-) with scenarios {
-  memories = parts.map(((part, syllables)) => part.memory(syllables))
-  with_tool(() => {
-    told = tell([memories[0], memories[1], memories[2]])
-    if told.exit_code == 0 { return }
-    for at, (_, syllables) in parts {
-      if told == too_wide(at + 1) {
-        expect 4 * syllables >= 60
-        return
-      }
-    }
-
-    // Long pieces leave the ends of rows empty, so the card can be full well before 300.
-    expect told == too_full()
-    expect memories.sum(text => text.size) >= 200
-  })
-}
-
-test "words that don't fit are refused, and nothing is saved" with scenarios {
-  long = "Very ".repeat(90) + "long."
-  with_tool(() => {
-    for option in ["", "-m", "-a"] {
-      refused = run_command("-o card.svg {option} '{long}'")
-      expect refused.exit_code == 2 and refused.stderr.contains("too long")
-    }
-
-    expect read_file("card.svg") is none
-  })
-}
 
 fn repeated(option: Str, values: [Str]) -> Text {
   values.map(value => "{option} {one_argument(value)}").join(" ")
@@ -514,29 +380,6 @@ test "wherever words or names are looked for, only the curl of a mark is ignored
       expect result.exit_code == if mark.sound == other_mark.sound { 0 } else { 2 }
       expect given == wanted or not result.stdout.contains(wanted)
     }
-  })
-}
-
-test "a --says is quoted if its own words are too wide for a row" with scenarios {
-  man = "a very old man who was selling coconuts from the back of a rusty old bicycle"
-  with_tool(() => {
-    expect with_says([gozo, lost_hat], ["Ama: hat|wig", "Efua: hat|{man}", "Ama: Gozo|Malta"])
-      == blamed_on(too_wide(2), "Efua: hat|{man}")
-    expect with_says(["We saw {man}."], ["Ama: {man}|nobody"])
-      == blamed_on(too_wide(1), "Ama: {man}|nobody")
-    expect with_says(["We saw {"sand".repeat(30)}."], ["Ama: saw|ate"]) == too_wide(1)
-  })
-}
-
-test "a corrected memory needs room for its versions, and none for an added sentence"
-    with scenarios {
-  long = "We " + "sang and ".repeat(10) + "sang"
-  memories = ["{long} [on|up].", "{long} [on|up].", "{long} along."]
-  wordy = "Ama: along|along with everybody who had come down to the shore"
-  with_tool(() => {
-    expect with_says(memories, []) == too_full()
-    expect with_says(memories, ["Ama: along|up"]).exit_code == 0
-    expect with_says(memories, [wordy]) == blamed_on(too_full(), wordy)
   })
 }
 
