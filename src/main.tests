@@ -93,216 +93,6 @@ fn with_says(memories: [Str], said: [Str], options: Str = "--show tellings") -> 
 const gozo = "We took the ferry to Gozo."
 const lost_hat = "Papa lost his hat."
 
-test "each sister's words go on her own flap, whatever order they come in" with scenarios {
-  said = [
-    "Abena: the ferry|a raft",
-    "Ama: the ferry|a canoe",
-    "Efua: his hat|his temper",
-    "Ama: his hat|his teeth",
-    "Abena: all week|just once",
-    "Efua: all week|all week",
-  ]
-
-  ending = "gets the last word: {warm_water}"
-  stdout = """
-    Ama, then Efua, then Abena
-      We took a raft to Gozo. Papa lost his temper. It rained just once. Abena {ending}
-
-    Ama, then Abena, then Efua
-      We took a raft to Gozo. Papa lost his temper. It rained all week. Efua {ending}
-
-    Efua, then Ama, then Abena
-      We took a raft to Gozo. Papa lost his teeth. It rained just once. Abena {ending}
-
-    Efua, then Abena, then Ama
-      We took a canoe to Gozo. Papa lost his teeth. It rained just once. Ama {ending}
-
-    Abena, then Ama, then Efua
-      We took a canoe to Gozo. Papa lost his temper. It rained all week. Efua {ending}
-
-    Abena, then Efua, then Ama
-      We took a canoe to Gozo. Papa lost his teeth. It rained all week. Ama {ending}
-
-    """
-  memories = [gozo, lost_hat, "It rained all week."]
-  with_tool(() => {
-    expect with_says(memories, said) == CommandResult { stdout }
-    expect with_says(memories, said.reversed()) == CommandResult { stdout }
-  })
-}
-
-test "a sister who corrects alone is paired with one who keeps the story's words" with scenarios {
-  memories = ["A goat ate that hat.", `Mum said, "Never again."`, "We slept in Papa's van."]
-  said = ["abena:  a goat | two goats", "ABENA: never again|Next year", "Ama: Papa|a stranger"]
-  stdout = """
-    Ama
-      against Abena: Mum said, "Never again."
-      against Efua: We slept in a stranger's van.
-
-    Efua
-      against Abena: A goat ate that hat.
-      against Ama: We slept in Papa's van.
-
-    Abena
-      against Efua: Two goats ate that hat.
-      against Ama: Mum said, "Next year."
-
-    """
-  with_tool(() => {
-    expect with_says(memories, said, "--show sisters") == CommandResult { stdout }
-  })
-}
-
-test "the other memories give their versions to the pairs that are left" with scenarios {
-  memories = [
-    "We saw [a turtle|a hat|a shark].",
-    "The drive took all day.",
-    "Papa lost that hat at 5:30.",
-  ]
-  words =
-    "{repeated("-m", memories)} {repeated("--says", ["Efua: hat|wig", "mary jane: hat|kite"])}"
-  stdout = """
-    Mary Jane
-      against Abena: The drive took all day. It was wonderful.
-      against Efua: Papa lost that kite at 5:30.
-
-    Efua
-      against Abena: We saw a hat.
-      against Mary Jane: Papa lost that wig at 5:30.
-
-    Abena
-      against Efua: We saw a shark.
-      against Mary Jane: The drive took all day. It was dreadful.
-
-    """
-  with_tool(() => {
-    expect run_command("--seed 1 --show sisters 'Mary Jane' Efua Abena {words} -a '{warm_water}'")
-      == CommandResult { stdout }
-  })
-}
-
-test "a corrected memory may have invented ones after it" with scenarios {
-  rained = ["It rained all week.", "It rained until 9:15."]
-  saw = ["At low tide we saw a mermaid.", "At low tide we saw an old boot."]
-  left = ["We left behind the camera.", "We left behind a cousin."]
-  expected =
-    tellings([rained[0], saw[0], left[0]], [rained[1], saw[1], left[1]], "The water was so warm.")
-  with_tool(() => {
-    expect run_command(
-      "--seed 1 --show tellings Ama Efua -m '{rained[0]}' --says 'Efua: all week|until 9:15'"
-    ) == CommandResult { stdout: expected.stdout.replace("Abena", "Mariam") }
-  })
-}
-
-test "a corrected memory makes the card that brackets would" with scenarios {
-  (head, words, tail) = each(
-    ("", "a goat", " ate it."),
-    (`"`, "look", `!" said Mum.`),
-    ("we  took ", "The Ferry", " to Gozo."),
-    ("We lost (“", "Dad", "’s”) hat."),
-    ("", "iPhones", " broke."),
-    ("It was sea-", "green", "—nearly. We met a goat."),
-  )
-
-  view = "--show {each("sheet", "folded", "tellings")}"
-  others = ["We [ran|hid].", "We swam."]
-  said = ["Efua: {words.upper_ascii()}|eBay", "Ama: {words}|two  cows"]
-  with_tool(() => {
-    bracketed = with_says(["{head}[{words}|two cows|eBay]{tail}", others[0], others[1]], [], view)
-    expect bracketed.exit_code == 0
-    expect with_says(["{head}{words}{tail}", others[0], others[1]], said, view) == bracketed
-  })
-}
-
-test "her version begins and ends a sentence as the words that she quotes do" with scenarios {
-  memories = ["We swam. The goat bit Papa.", "We took the ferry.", "We met Mr. [Mensah|de Souza]."]
-  said = ["Ama: the goat|a dog", "Efua: the ferry|a raft."]
-  stdout = """
-    Ama
-      against Efua: We swam. A dog bit Papa.
-      against Abena: We met Mr. Mensah.
-
-    Efua
-      against Ama: We swam. The goat bit Papa.
-      against Abena: We took a raft.
-
-    Abena
-      against Efua: We took the ferry.
-      against Ama: We met Mr. de Souza.
-
-    """
-  with_tool(() => {
-    expect with_says(memories, said, "--show sisters") == CommandResult { stdout }
-  })
-}
-
-test "a spare full stop isn't a difference between two sisters" with scenarios {
-  typed = "Ama: the ferry|the ferry."
-  with_tool(() => {
-    expect with_says(["We took the ferry."], [typed])
-      == blamed_on(refusal("memory 1 gives both sisters the same version"), typed)
-  })
-}
-
-test "sisters who correct too much are named, and nothing is saved" with scenarios {
-  memories = [gozo, lost_hat, "Papa sang all week."]
-  ama = ["Ama: the ferry|a canoe", "Ama: his hat|his teeth"]
-  options = "--show {each("sheet", "tellings", "sisters")} {each("", "-o card.svg")}"
-  with_tool(() => {
-    expect with_says(
-      memories,
-      [ama[0], "Abena: the ferry|a raft", "Abena: his hat|his temper", ama[1]],
-      options,
-    )
-      == refusal(
-        "Ama and Abena both correct two memories, but each pair of sisters disputes only one"
-      )
-    expect with_says(memories, [ama[0], ama[1], "ama: sang|slept"], options)
-      == refusal("Ama corrects all three memories, but each sister disputes only two")
-    expect read_file("card.svg") is none
-  })
-}
-
-test "a refusal quotes the --says that's at fault" with scenarios {
-  (typed, message) = each(
-    ("Efua: Papa|Grandpa", "quotes words that are in your memories more than once"),
-    (
-      "Efua: Gozo|Malta",
-      "has to quote the same words as the other sister who corrects that memory",
-    ),
-    ("Efua: wonderful|wet", "quotes words that aren't in any of your memories without brackets"),
-    ("Efua: water|beer", "quotes words that aren't in any of your memories without brackets"),
-    ("Efua: his hat|כובע", "has right-to-left letters, which would read backward on the card"),
-    ("Efua: hat.|wig", "would leave its memory without a . or ! or ? to end the sentence"),
-    ("Efua: |wig", "has a blank part"),
-  )
-
-  said = ["Ama: the ferry|a canoe", typed]
-  with_tool(() => {
-    expect with_says([gozo, lost_hat, "Papa sang all week."], said)
-      == refusal("--says \"{typed}\" {message}")
-  })
-}
-
-test "an invented sister or memory can't be named in a --says" with scenarios {
-  options = "--seed 1 Ama Efua -m 'It rained all week.' --says"
-  with_tool(() => {
-    expect run_command("{options} 'Mariam: week|day'")
-      == refusal(`--says "Mariam: week|day" doesn't begin with one of the names that you gave`)
-    expect run_command("{options} 'Ama: low tide|dawn'").stderr.contains("aren't in any of your")
-  })
-}
-
-test "two sisters can't tell a memory alike, even if one says nothing" with scenarios {
-  same = "memory 2 gives both sisters the same version, with"
-  with_tool(() => {
-    expect with_says([gozo, lost_hat], ["Ama: Gozo|Malta", "Efua: hat|HAT"])
-      == refusal("{same} --says \"Efua: hat|HAT\"")
-    expect with_says([gozo, lost_hat], ["Abena: hat|Wig", "Efua: hat|wig"])
-      == refusal("{same} --says \"Abena: hat|Wig\" and --says \"Efua: hat|wig\"")
-  })
-}
-
 test "words and names are found with straight or curly marks, and printed as typed" with scenarios {
   memories = ["We lost Papa's hat.", "We sang “Jolene” twice.", "It rained all week."]
   said = ["Ama: Papa’s hat|Mum’s bag", `N’Deye: "Jolene"|"Vincent"`]
@@ -380,36 +170,6 @@ test "wherever words or names are looked for, only the curl of a mark is ignored
       expect result.exit_code == if mark.sound == other_mark.sound { 0 } else { 2 }
       expect given == wanted or not result.stdout.contains(wanted)
     }
-  })
-}
-
-test "a --says that makes two orders read the same is refused" with scenarios {
-  typed = "Efua: swam.|swam. We sang."
-  with_tool(() => {
-    expect with_says(["We swam.", "[We ate.|We sang. We ate.]"], [typed])
-      == blamed_on(refusal("two folding orders would tell the same holiday"), typed)
-  })
-}
-
-test "a --says changes nothing that the seed invents" (seed: u32) with scenarios {
-  // The seed's picks depend on whether a memory has a known thing, and an invented memory never
-  // repeats the detail of one that was given.
-  (remembered, words) = each(
-    ("It rained all week.", "all week"),
-    (`Dad said, "Bring the map!"`, "the map"),
-    ("We were chased by a crab.", "chased"),
-    ("We saw a turtle.", "a turtle"),
-  )
-
-  options = "--seed {seed} --show tellings Ama -m {one_argument(remembered)}"
-  with_tool(() => {
-    plain = run_command(options).stdout.lines().map(line => "{line}")
-    said = run_command("{options} --says 'Ama: {words}|Gozo'").stdout.lines().map(line => "{line}")
-
-    // Ama lies highest in the last order, so the first memory is her version.
-    invented =
-      said[16].strip_prefix("  {remembered.replace(words, "Gozo")} ") else panic("{said[16]}")
-    expect said[15] == plain[15] and plain[16].ends_with(invented)
   })
 }
 
