@@ -1,8 +1,12 @@
-fn as_the_younger_tells(typed: Str) -> Text {
-  var rng = random.new(0)
-  remembered = disputed(typed, 0, edit rng)
-  remembered.sentence_with(remembered.versions.younger)
+// The memory as the story, the elder sister and the younger sister tell it.
+fn versions_told(typed: Str, position: Int = 0, seed: u32 = 0) -> List<Text> {
+  var rng = random.new(seed)
+  remembered = disputed(typed, position, edit rng)
+  memory.Versions { original, elder, younger } = remembered.versions
+  [original, elder, younger].map(version => remembered.sentence_with(version))
 }
+
+fn as_the_younger_tells(typed: Str) -> Text { versions_told(typed)[2] }
 
 test "a thing that the sisters know is corrected" {
   expect as_the_younger_tells("we took the ferry to Gozo.") == "We took the mail boat to Gozo."
@@ -25,11 +29,7 @@ test "each place has its own sentence, in the story's version and the two sister
     (2, ["We still talk about it.", "We still laugh about it.", "We still argue about it."]),
   )
 
-  var rng = random.new(seed)
-  remembered = disputed("We swam.", position, edit rng)
-  memory.Versions { original, elder, younger } = remembered.versions
-  expect [original, elder, younger].map(version => remembered.sentence_with(version))
-    == expected.map(added => "We swam. {added}")
+  expect versions_told("We swam.", position, seed) == expected.map(added => "We swam. {added}")
 }
 
 test "brackets are obeyed, and half-written ones are refused" {
@@ -48,13 +48,6 @@ test "one thing doesn't become several where the sentence speaks of one" {
   )
 
   expect as_the_younger_tells(typed) == "{typed} We sulked."
-}
-
-fn versions_told(typed: Str) -> List<Text> {
-  var rng = random.new(0)
-  remembered = disputed(typed, 0, edit rng)
-  memory.Versions { original, elder, younger } = remembered.versions
-  [original, elder, younger].map(version => remembered.sentence_with(version))
 }
 
 // Each version of a known thing is a or an something, or else it's listed here.
