@@ -240,3 +240,29 @@ test "an apostrophe doesn't stop a correction" {
   expect as_the_younger_tells("We took the ferry with {owner} bags.")
     == "We took the mail boat with {owner} bags."
 }
+
+// Says whether reading this memory moves the seed on, which it may do by only one draw.
+fn takes_a_draw(typed: Str) -> Bool {
+  var used = random.new(5), untouched = random.new(5), drawn_once = random.new(5)
+  _ = disputed(typed, 0, edit used)
+  _ = drawn_once.below(2)
+  next = used.next()
+  if next == untouched.next() { return false }
+  expect next == drawn_once.next()
+  true
+}
+
+test takes_a_draw {
+  "We saw [a turtle|a shark]."             => false
+  "We met a goat."                         => false
+  "We met Billy the goat."                 => false
+  `Dad said, "Bring the map!"`             => false
+  "We met a goat herder and Jim the goat." => false
+  "It rained all week."                    => true
+  `Dad asked, "Are we lost?"`              => true
+  "We met a goat herder."                  => true
+  `"We met a goat herder."`                => true
+  "There was a goat."                      => true
+  "We ate half a crab."                    => true
+  "We saw a goat on the hill that eats."   => true
+}

@@ -1,5 +1,5 @@
 // Memories whose brackets say what's disputed.
-import server/scenarios
+import server/scenarios { CommandResult }
 import ../main { Command, refusal, tellings, with_tool }
 
 test "the memory whose type test/widths.py measures is told as it was typed" with scenarios {
@@ -21,6 +21,42 @@ test "brackets get no capital after a full stop, and keep a spare one" with scen
 
   with_tool(() => {
     expect command.run().stdout.contains("We swam. a dog bit Papa. We took a raft.. ")
+  })
+}
+
+test "a space inside the brackets is kept only where it parts two words" with scenarios {
+  command = Command {
+    memories: [
+      "We met a goat[.| and a cow.]",
+      "We were un[happy|kind].",
+      "It was sea-[green | blue]—nearly.",
+    ],
+    seed: 5,
+    show: "sisters",
+  }
+
+  stdout = """
+    Ama
+      against Efua: We met a goat.
+      against Abena: It was sea-green—nearly.
+
+    Efua
+      against Ama: We met a goat and a cow.
+      against Abena: We were unhappy.
+
+    Abena
+      against Efua: We were unkind.
+      against Ama: It was sea-blue—nearly.
+
+    """
+  with_tool(() => { expect command.run() == CommandResult { stdout } })
+}
+
+test "a space that might only be padding is refused" with scenarios {
+  with_tool(() => {
+    expect Command { memories: ["We were un[happy | kind]."], seed: 5 }.run() == refusal(
+      "memory 1 has a word that touches its brackets, so it can't have spaces all around a |"
+    )
   })
 }
 

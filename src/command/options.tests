@@ -2,7 +2,7 @@
 import server/scenarios { CommandResult, read_file, run_command, write_file }
 import ../main { Command, bare, holiday, refusal, with_tool }
 
-// This is the one test that spells out a command line, since the spelling is what it's about.
+// The first two tests spell out their command lines, since the spelling is what they're about.
 test "an option has a short and a long name, and may come before or after the names"
     with scenarios {
   seed = "{each("-s", "--seed")} 7"
@@ -11,6 +11,13 @@ test "an option has a short and a long name, and may come before or after the na
   with_tool(() => {
     expect run_command("{seed} Ama {words} Esi {each("-o", "--out")} card.svg") == CommandResult {}
     expect read_file("card.svg") == Command { ..command, seed: 7 }.run().stdout
+  })
+}
+
+test "a second --agreed or --seed replaces the first" with scenarios {
+  with_tool(() => {
+    expect run_command("--seed 1 --agreed 'We swam.' --seed 2 --agreed 'We sang.'")
+      == Command { ..bare, agreed: "We sang.", seed: 2 }.run()
   })
 }
 
@@ -38,6 +45,35 @@ test "a refusal says which words are at fault" with scenarios {
   )
 
   with_tool(() => { expect command.run() == refusal(message) })
+}
+
+test "of several faults, the refusal gives the one that's met first on the way to a card"
+    with scenarios {
+  // Each command adds a fault to the one before it.
+  hats = Command { memories: ["We lost our hats."], seed: 5 }
+  too_long = Command { ..hats, agreed: "We loved Llanfairpwllgwyngyllgogerych." }
+  same_version = Command { ..too_long, says: ["Ama: our hats|OUR HATS"] }
+  one_family = Command { ..same_version, wears: ["Abena: green", "Ama: blue"] }
+  bad_wears = Command { ..one_family, wears: one_family.wears + ["Efua"] }
+  bad_says = Command { ..bad_wears, says: bad_wears.says + ["Efua"] }
+  bad_agreed = Command { ..bad_says, agreed: "We swam" }
+  bad_memory = Command { ..bad_agreed, memories: hats.memories + ["We swam"] }
+  bad_name = Command { ..bad_memory, names: ["Ama", " ", "Abena"] }
+  with_tool(() => {
+    for (command, complaint) in [
+      (too_long, `its longest is "Llanfairpwllgwyngyllgogerych"`),
+      (same_version, "same version"),
+      (one_family, "too like"),
+      (bad_wears, `--wears "Efua" needs`),
+      (bad_says, `--says "Efua" needs`),
+      (bad_agreed, "--agreed has to be"),
+      (bad_memory, "memory 2 has to be"),
+      (bad_name, "name 2 is blank"),
+    ] {
+      refused = command.run()
+      expect refused.exit_code == 2 and refused.stdout == "" and refused.stderr.contains(complaint)
+    }
+  })
 }
 
 test "a fourth sister or a fourth dispute is refused" with scenarios {

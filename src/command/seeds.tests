@@ -53,3 +53,47 @@ test "a seed invents fixed names and memories around a known thing in a quotatio
     ]
   })
 }
+
+test "a seed invents fixed names and memories around known things that aren't led up to"
+    with scenarios {
+  memories: List<Text> = ["We met Billy the goat.", `Dad said, "Bring the map!"`]
+  stdout = """
+    Nia
+      against Efua: We met Billy the goat. We cheered.
+      against Fatou: We spent our last coins on sugar cane.
+
+    Efua
+      against Nia: We met Billy the goat. We sulked.
+      against Fatou: Dad said, "Bring the map!" It was wonderful.
+
+    Fatou
+      against Efua: Dad said, "Bring the map!" It was dreadful.
+      against Nia: We spent our last coins on one balloon.
+
+    """
+  with_tool(() => {
+    expect Command { ..bare, memories, seed: 12, show: "sisters" }.run() == CommandResult { stdout }
+  })
+}
+
+test "a seed invents fixed names and memories around known things that the grammar keeps"
+    with scenarios {
+  memories: List<Text> = ["There was a goat.", "We ate half a crab."]
+  stdout = """
+    Awa
+      against Ngozi: There was a goat. We cheered.
+      against Rosa: At night we counted fireflies.
+
+    Ngozi
+      against Awa: There was a goat. We sulked.
+      against Rosa: We ate half a crab. It was wonderful.
+
+    Rosa
+      against Ngozi: We ate half a crab. It was dreadful.
+      against Awa: At night we counted our bites.
+
+    """
+  with_tool(() => {
+    expect Command { ..bare, memories, seed: 12, show: "sisters" }.run() == CommandResult { stdout }
+  })
+}
