@@ -1,5 +1,6 @@
 // Reads the words that people type: names, sentences, and memories with a disputed detail.
 import unicode
+import ./characters { closing_marks, has_letter_or_digit, joining_marks, opening_marks }
 
 pub table Problem | message: Str {
   blank           | "is blank"
@@ -27,13 +28,6 @@ pub fn Memory.sentence_with(self, version: Str) -> Text {
   before + version + after
 }
 
-const closing_quotes = "\"')’”»"
-
-// Phones curl these marks, so they're made straight wherever words are looked for or compared.
-pub fn straightened(text: Str) -> Text {
-  text.replace("‘", "'").replace("’", "'").replace("“", `"`).replace("”", `"`)
-}
-
 // Texts that a reader couldn't tell apart have the same key, and an invisible one has an empty key.
 pub fn reading_key(text: Str) -> Text {
   var visible = ""
@@ -41,7 +35,7 @@ pub fn reading_key(text: Str) -> Text {
     if not unicode.is_default_ignorable(char) { visible.push_char(char) }
   }
 
-  unicode.name_key(straightened(single_spaced(visible)))
+  unicode.name_key(characters.straightened(single_spaced(visible)))
 }
 
 fn single_spaced(text: Str) -> Text { unicode.words(text).join(" ") }
@@ -88,10 +82,8 @@ pub fn check_direction(typed: Str) {
   if has_right_to_left_letter(typed) { fail Problem.right_to_left }
 }
 
-const marks_before_capital = "\"'“‘„«("
-
 fn split_before_capital(text: Str) -> (Str, Str) {
-  unicode.split_prefix_where(text, char => marks_before_capital.chars.has(char))
+  unicode.split_prefix_where(text, char => characters.marks_before_capital.chars.has(char))
 }
 
 pub fn has_first_capital(text: Str) -> Bool {
@@ -108,14 +100,11 @@ pub fn capitalized(text: Str) -> Text {
   "{marks}{unicode.title_char(first)}{words[first.utf8_size()..]}"
 }
 
-fn is_stop(char: Char) -> Bool { char is '.' | '!' | '?' | '…' }
-
-fn is_closing_quote(char: Char) -> Bool { closing_quotes.chars.has(char) }
-
 // Splits a sentence into its words and the punctuation that ends it.
 pub fn split_ending(sentence: Str) -> (Str, Str) {
-  (unquoted, _) = unicode.split_suffix_where(sentence, char => is_closing_quote(char))
-  (words, stops) = unicode.split_suffix_where(unquoted, char => is_stop(char))
+  (stopped, _) =
+    unicode.split_suffix_where(sentence, char => characters.marks_after_stop.chars.has(char))
+  (words, stops) = unicode.split_suffix_where(stopped, char => characters.is_stop(char))
   if stops.is_empty() or words.is_blank() { fail Problem.not_a_sentence }
   (words, sentence[words.size..])
 }
@@ -151,13 +140,6 @@ pub fn parse(typed: Str) -> Memory {
   }
 }
 
-// Punctuation that takes no space after it, none before it, and none on either side.
-const opening_marks = "(“‘«$£€"
-const closing_marks = ")”’».,;:!?…%"
-const joining_marks = "-–—/"
-
-fn is_straight_quote(char: Char) -> Bool { char is '"' | '\'' }
-
 fn begins_with_mark(text: Str, marks: Str) -> Bool {
   text.chars.first() is some(first) and marks.chars.has(first)
 }
@@ -166,7 +148,8 @@ fn begins_with_mark(text: Str, marks: Str) -> Bool {
 // that takes none.
 fn space_before(prefix: Str, choice: Str) -> Str {
   if not choice.starts_with(" ") or begins_with_mark(choice.trim(), closing_marks) { return "" }
-  is_opening = prefix.chars.all(char => opening_marks.chars.has(char) or is_straight_quote(char))
+  is_opening =
+    prefix.chars.all(char => opening_marks.chars.has(char) or characters.is_straight_quote(char))
   is_joining = joining_marks.chars.any(mark => prefix.ends_with("{mark}"))
   if is_opening or is_joining { "" } else { " " }
 }
@@ -179,18 +162,14 @@ fn space_after(choice: Str, suffix: Str) -> Str {
   if begins_with_mark(suffix, "{closing_marks}{joining_marks}\"'") { "" } else { " " }
 }
 
-// A letter and its accents count as one.
-pub fn is_letter_or_digit(grapheme: Str) -> Bool {
-  grapheme.chars.any(char => unicode.is_letter(char) or unicode.is_digit(char))
-}
-
 // A mark with a letter or a digit after it may begin a word, as in "’til" or "-5", or carry one on,
 // as in "’ll" or "-day". Only a possessive is sure to carry one on.
 fn may_begin_word(text: Str) -> Bool {
   shown = unicode.graphemes(text).list()
   [mark, next, ..] = shown else return false
-  is_possessive = mark is "'" | "’" and next == "s" and not is_letter_or_digit(shown.get(2) else "")
-  mark is "'" | "’" | `"` | "-" and is_letter_or_digit(next) and not is_possessive
+  is_possessive =
+    mark is "'" | "’" and next == "s" and not has_letter_or_digit(shown.get(2) else "")
+  mark is "'" | "’" | `"` | "-" and has_letter_or_digit(next) and not is_possessive
 }
 
 // With no prefix, the version already has a space before it, or begins the memory.

@@ -1,6 +1,7 @@
 // Finds something for the sisters to correct in a memory that the user gave without brackets.
 import random { Rng }
 import unicode
+import ./characters { is_accent, is_letter_or_digit, quotation_marks }
 import ./memory { Memory }
 
 // Each begins with the words to look for, which always include their article.
@@ -43,6 +44,8 @@ const singular_verbs: List<Text> = ["isn", "wasn", "hasn", "does", "doesn"]
 const singular_lead_ins: List<Text> = ["half", "many", "quite", "rather", "such", "what"]
 const singular_pronouns: List<Text> = ["itself", "himself", "herself", "his", "hers", "one"]
 
+// Unlike `is_in_word` below, this ends a word at anything but a letter, to lay bare the s of
+// "Papa's".
 fn words_of(text: Str) -> List<Str> {
   unicode.split_where(text, char => not unicode.is_letter(char)).filter(word => word != "")
 }
@@ -95,10 +98,6 @@ fn find_all(words: Str) -> List<Find> {
   swaps.filter_map(swap => find(words, swap))
 }
 
-fn is_letter_or_digit(char: Char) -> Bool { unicode.is_letter(char) or unicode.is_digit(char) }
-
-fn is_accent(char: Char) -> Bool { unicode.category(char) is :nonspacing_mark | :spacing_mark }
-
 // "Didn't" is one word, and "drive-in" isn't the word "in".
 fn is_in_word(char: Char) -> Bool {
   is_letter_or_digit(char) or is_accent(char) or char is '-' | '\'' | '’'
@@ -110,11 +109,8 @@ fn Find.stands_alone(self) -> Bool {
   (earlier, last) = unicode.split_suffix_where(@before, char => is_in_word(char))
   if is_among(last, prepositions) { return true }
   (_, subject) = unicode.split_prefix_where(earlier, char => not is_letter_or_digit(char))
-  subject is "We " | "I " and last.chars.any(char => is_letter_or_digit(char))
+  subject is "We " | "I " and characters.has_letter_or_digit(last)
 }
-
-// ’ is left out, since it's also the apostrophe.
-const quotation_marks = "\"“”„‘«»"
 
 // A straight ' is an apostrophe if it follows a letter or a digit, which may have accents on it.
 fn has_quotation_mark(text: Str) -> Bool {

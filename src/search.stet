@@ -1,11 +1,13 @@
 // Looks in a memory for the words that a sister quotes from it.
 import unicode
-import ./memory
+import ./characters
 
 // A stretch of a text, in bytes.
 pub data Span { start: Size, end: Size }
 
-fn folded(text: Str) -> Text { memory.straightened(unicode.fold_full(unicode.nfd(text))) }
+fn folded(text: Str) -> Text {
+  characters.straightened(unicode.fold_full(unicode.nfd(text)))
+}
 
 // Every place where the text has these words, in any case and with straight or curly marks, and no
 // letter or digit touches either end. The places may overlap.
@@ -16,7 +18,7 @@ pub fn whole_words(text: Str, words: Str) -> List<Span> {
   var folded_text = "", offset = 0, is_after_word = false
   for grapheme in unicode.graphemes(text) {
     if not is_after_word { starts[folded_text.size] = offset }
-    is_after_word = memory.is_letter_or_digit(grapheme)
+    is_after_word = characters.has_letter_or_digit(grapheme)
     if not is_after_word { ends[folded_text.size] = offset }
     folded_text.add(folded(grapheme))
     offset += grapheme.size

@@ -1,10 +1,12 @@
 // Breaks a sentence into lines, for the round window.
 import unicode
+import ./characters
 import ./lettering { Font }
 
 // Where a line may end.
 pub type Breaks = at_spaces | after_hyphens_too
 
+// A line may not end at a dash or a slash, so this is narrower than `characters.joining_marks`.
 fn is_hyphen(char: Char) -> Bool { char is '-' | '\u{2010}' }
 
 // Returns each offset at which a line may end, after any space, and last the sentence's own end.
@@ -21,8 +23,7 @@ pub fn line_ends(sentence: Str, breaks: Breaks) -> List<Size> {
       ends.push(at)
     }
 
-    is_word_begun =
-      char != ' ' and (is_word_begun or unicode.is_letter(char) or unicode.is_digit(char))
+    is_word_begun = char != ' ' and (is_word_begun or characters.is_letter_or_digit(char))
     previous = char
   }
 
