@@ -13,6 +13,7 @@ import ./says { Correction, Corrections }
 import ./sheet
 import ./stock
 import ./story { Story }
+import ./typing
 import ./wax { Cloth }
 import ./wears { Choices }
 
@@ -53,11 +54,11 @@ type Refusal { message: Text }
 fn read_names(typed: [Text]) -> List<Text> {
   var names = List<Text>()
   for index, text in typed {
-    name = memory.parse_words(text) catch problem {
+    name = typing.parse_words(text) catch problem {
       fail Refusal { message: "name {index + 1} {problem.message}" }
     }
 
-    if names.any(other => memory.reading_key(other) == memory.reading_key(name)) {
+    if names.any(other => typing.reading_key(other) == typing.reading_key(name)) {
       fail Refusal { message: "two sisters are both called {name}" }
     }
 
@@ -69,13 +70,18 @@ fn read_names(typed: [Text]) -> List<Text> {
 
 fn read_memories(typed: [Text], edit rng: random.Rng) -> List<memory.Memory> {
   claim if succeeds {
-    every text in typed { not memory.has_right_to_left_letter(text) }
+    every text in typed { not typing.has_right_to_left_letter(text) }
   }
 
   var memories = List<memory.Memory>()
   for index, text in typed {
-    memories.push(quibble.disputed(text, index, edit rng) catch problem {
-      fail Refusal { message: "memory {index + 1} {problem.message}" }
+    memories.push(quibble.disputed(text, index, edit rng) catch e {
+      message = match e {
+        memory.Problem(problem) => problem.message
+        typing.Problem(problem) => problem.message
+      }
+
+      fail Refusal { message: "memory {index + 1} {message}" }
     })
   }
 
@@ -84,7 +90,7 @@ fn read_memories(typed: [Text], edit rng: random.Rng) -> List<memory.Memory> {
 
 fn read_agreed(typed: Text?) -> Text? {
   text = try typed
-  memory.parse_sentence(text) catch problem {
+  typing.parse_sentence(text) catch problem {
     fail Refusal { message: "--agreed {problem.message}" }
   }
 }
@@ -107,7 +113,7 @@ fn read_says(options: Options) -> Corrections {
     corrections.add(says.parse(text, options.names, options.memories)) catch e {
       message = match e {
         says.Problem(problem) => problem.message
-        memory.Problem(problem) => problem.message
+        typing.Problem(problem) => problem.message
       }
 
       fail Refusal { message: "{as_option("--says", text)} {message}" }
@@ -222,10 +228,10 @@ fn list_cloths(story: Story, cloths: [Cloth; 3]) -> Text {
 fn make(options: Options, seed: u64) -> Text {
   // No card is made from a sentence that would read backward on it.
   claim if succeeds {
-    every text in options.memories { not memory.has_right_to_left_letter(text) }
+    every text in options.memories { not typing.has_right_to_left_letter(text) }
   }
 
-  claim if succeeds and options.agreed is some(text) { not memory.has_right_to_left_letter(text) }
+  claim if succeeds and options.agreed is some(text) { not typing.has_right_to_left_letter(text) }
   claim if succeeds {
     every text in options.says { not says.has_right_to_left_words(text) }
   }

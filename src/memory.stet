@@ -1,13 +1,9 @@
-// Reads the words that people type: names, sentences, and memories with a disputed detail.
+// A memory with one disputed detail, and how it's read from a sentence with brackets.
 import unicode
 import ./characters { closing_marks, has_letter_or_digit, joining_marks, opening_marks }
+import ./typing { capitalized, reading_key }
 
 pub table Problem | message: Str {
-  blank           | "is blank"
-  unprintable     | "has a character that can't be printed"
-  right_to_left   | "has right-to-left letters, which would read backward on the card"
-  extra_version   | "can have only one version"
-  not_a_sentence  | "has to be a whole sentence that ends with . or ! or ?"
   bad_brackets    | "needs one pair of brackets, as in: We met [a goat|two goats]."
   version_count   | "needs two or three versions in its brackets, with | between them"
   blank_version   | "has a blank version in its brackets"
@@ -28,107 +24,17 @@ pub fn Memory.sentence_with(self, version: Str) -> Text {
   before + version + after
 }
 
-// Texts that a reader couldn't tell apart have the same key, and an invisible one has an empty key.
-pub fn reading_key(text: Str) -> Text {
-  var visible = ""
-  for char in text.chars {
-    if not unicode.is_default_ignorable(char) { visible.push_char(char) }
-  }
-
-  unicode.name_key(characters.straightened(single_spaced(visible)))
-}
-
-fn single_spaced(text: Str) -> Text { unicode.words(text).join(" ") }
-
-// An accent with no letter under it takes up no room, so it would be squeezed out of sight.
-fn is_invisible(text: Str) -> Bool {
-  text.chars.all(
-    char => char == ' ' or unicode.is_default_ignorable(char) or unicode.char_width(char) == 0
-  )
-}
-
-// Emoji and several scripts need these two, though they have no shape of their own.
-fn is_joiner(char: Char) -> Bool { char is '\u{200c}' | '\u{200d}' }
-
-pub fn parse_words(typed: Str) -> Text {
-  text = unicode.nfc(single_spaced(typed))
-  if not text.chars.all(char => unicode.is_printable(char) or is_joiner(char)) {
-    fail Problem.unprintable
-  }
-
-  if is_invisible(text) { fail Problem.blank }
-  if text.words().any(word => is_invisible(word)) { fail Problem.unprintable }
-  text
-}
-
-// Unicode keeps these ranges for scripts that run from right to left, including any that it adds.
-fn is_right_to_left_letter(char: Char) -> Bool {
-  is_in_range = match char {
-    '\u{590}'..='\u{8ff}' | '\u{fb1d}'..='\u{fdff}' | '\u{fe70}'..='\u{feff}' => true
-    '\u{10800}'..='\u{10fff}' | '\u{1e800}'..='\u{1efff}' => true
-    else => false
-  }
-
-  is_in_range and unicode.is_letter(char)
-}
-
-pub fn has_right_to_left_letter(text: Str) -> Bool {
-  text.chars.any(char => is_right_to_left_letter(char))
-}
-
-// A sentence's patches run from left to right. This is checked first, since mending anything else
-// wouldn't help. A name is never split into patches, so it may be in any script.
-pub fn check_direction(typed: Str) {
-  if has_right_to_left_letter(typed) { fail Problem.right_to_left }
-}
-
-fn split_before_capital(text: Str) -> (Str, Str) {
-  unicode.split_prefix_where(text, char => characters.marks_before_capital.chars.has(char))
-}
-
-pub fn has_first_capital(text: Str) -> Bool {
-  split_before_capital(text).1.chars.first() is some(first)
-    and unicode.category(first) is :uppercase_letter | :titlecase_letter
-}
-
-// A word whose second letter is a capital, such as "iPhones", is spelled that way on purpose.
-pub fn capitalized(text: Str) -> Text {
-  (marks, words) = split_before_capital(text)
-  first = words.chars.first() else return text
-  second = unicode.graphemes(words).get(1) else ""
-  if second.chars.any(char => unicode.is_upper(char)) { return text }
-  "{marks}{unicode.title_char(first)}{words[first.utf8_size()..]}"
-}
-
-// Splits a sentence into its words and the punctuation that ends it.
-pub fn split_ending(sentence: Str) -> (Str, Str) {
-  (stopped, _) =
-    unicode.split_suffix_where(sentence, char => characters.marks_after_stop.chars.has(char))
-  (words, stops) = unicode.split_suffix_where(stopped, char => characters.is_stop(char))
-  if stops.is_empty() or words.is_blank() { fail Problem.not_a_sentence }
-  (words, sentence[words.size..])
-}
-
-// Reads a sentence that nobody disputes.
-pub fn parse_sentence(typed: Str) -> Text {
-  check_direction(typed)
-  if typed.has('|') { fail Problem.extra_version }
-  text = parse_words(typed)
-  _ = split_ending(text)
-  capitalized(text)
-}
-
 // Reads a sentence such as "We took [the ferry|a fishing boat|a raft] to the island." The first
 // version is the story's, and the others are the sisters'. If there are only two, the elder sister
 // sides with the story.
 pub fn parse(typed: Str) -> Memory {
-  check_direction(typed)
-  text = parse_words(typed)
+  typing.check_direction(typed)
+  text = typing.parse_words(typed)
   if text.count("[") != 1 or text.count("]") != 1 { fail Problem.bad_brackets }
   (head, some(rest)) = text.cut('[') else fail Problem.bad_brackets
   (inside, some(tail)) = rest.cut(']') else fail Problem.bad_brackets
   choices = inside.split('|').list()
-  if choices.any(choice => is_invisible(choice)) { fail Problem.blank_version }
+  if choices.any(choice => typing.is_invisible(choice)) { fail Problem.blank_version }
 
   // In "un[happy | kind]" the spaces only set off the bar, but in "a goat[. | and a cow.]" one of
   // them parts two words.
@@ -217,6 +123,9 @@ pub fn assemble(head: Str, choices: [Str; 3], tail: Str, is_padded: Bool = false
     after: after.trim(),
   }
 
-  for version in [original, elder, younger] { _ = split_ending(memory.sentence_with(version)) }
+  for version in [original, elder, younger] {
+    _ = typing.split_ending(memory.sentence_with(version))
+  }
+
   memory
 }

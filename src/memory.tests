@@ -1,5 +1,3 @@
-import ./lettering { Font }
-
 // The sentence as the story, the elder sister and the younger sister tell it.
 fn sentences(typed: Str) -> List<Text> {
   memory = parse(typed)
@@ -29,7 +27,7 @@ test "spaces are tidied, and a sentence begins with a capital" {
   expect sentences(" we \t met [ a goat | two\ngoats ]. ")[2] == "We met two goats."
   expect sentences("[a goat|élise|the dog] ate it!")
     == ["A goat ate it!", "Élise ate it!", "The dog ate it!"]
-  expect parse_sentence("we all said “again!”") == "We all said “again!”"
+  expect typing.parse_sentence("we all said “again!”") == "We all said “again!”"
 }
 
 test "a space just inside the brackets still parts two words" {
@@ -62,7 +60,7 @@ test "what wouldn't read as two different sentences is refused" {
   expect parse(each("We met [a].", "We met [a|b|c|d].")) fails :version_count
   expect parse(each("We met [a|].", "We met [a|\u{200d}].")) fails :blank_version
   expect parse(each("We met [a|A].", "We met [a|b|b\u{200d}].")) fails :no_disagreement
-  expect parse_sentence(each("the ferry", "...")) fails :not_a_sentence
+  expect typing.parse_sentence(each("the ferry", "...")) fails :not_a_sentence
 }
 
 test "the story's version and each sister's all have to end the sentence" {
@@ -74,27 +72,10 @@ test "the story's version and each sister's all have to end the sentence" {
 
 test "what would be drawn with no width is refused" {
   nothing = each("\u{301}", "\u{345}", "\u{200d}", "\u{200c}\u{300}")
-  expect parse_words(nothing) fails :blank
+  expect typing.parse_words(nothing) fails :blank
   expect parse("We met [a|{nothing}] there.") fails :blank_version
   expect parse("We met [a|b] {nothing} there.") fails :unprintable
-  expect parse_sentence("We {nothing} swam.") fails :unprintable
-}
-
-test "every character that's accepted as a word is drawn with some width" {
-  font = Font { face: :plain, size: lettering.smallest_size }
-  var unseen = List<Text>()
-  for code in 0..=0x10ffff {
-    char = Char.of(u32(code)) else continue
-    word = parse_words("{char}") catch _ { continue }
-    if font.width(word) == 0 { unseen.push(code.hex(4)) }
-  }
-
-  expect unseen == []
-}
-
-test "accents, joiners and emoji are kept where they belong to something" {
-  words = each("Adébáyọ̀", "नमस्ते", "I ❤\u{fe0f} it", "👩\u{200d}👧", "می\u{200c}رویم")
-  expect parse_words(words) == words
+  expect typing.parse_sentence("We {nothing} swam.") fails :unprintable
 }
 
 table Token | text: Str {
@@ -112,7 +93,7 @@ test "any text is either read or refused" (head: List<Token>, tail: List<Token>)
   typed = "{head.map(token => token.text).join("")}[a|b]{tail.map(token => token.text).join("")}"
   told = sentences(typed) catch _ { return }
   expect told[1] != told[2]
-  expect told.all(sentence => sentence == single_spaced(sentence))
+  expect told.all(sentence => sentence == unicode.words(sentence).join(" "))
 }
 
 table Word | text: Str {
@@ -181,7 +162,7 @@ const spaces_inside_brackets: List<Text> = [
 test "a space before a word that begins with a mark is kept, or else the memory is refused" {
   word = each("'", "’", `"`, "-", "‘", "“", "(") + each(Stem.all).text
   typed = each(spaces_inside_brackets).replace("_", word)
-  told = sentences(typed.replace("~", " ")) catch problem {
+  told = sentences(typed.replace("~", " ")) catch Problem(problem) {
     expect problem.message.contains("move the space outside")
 
     // Either of those remedies works.
@@ -225,68 +206,6 @@ test "a space is still kept, or dropped, where no words would run together" {
   expect sentences(typed)[2] == told
 }
 
-// All that Unicode 17 has. The code goes by code points, and not by these names.
-const right_to_left_scripts: List<unicode.Script> = [
-  :adlam,
-  :arabic,
-  :avestan,
-  :chorasmian,
-  :cypriot,
-  :elymaic,
-  :garay,
-  :hanifi_rohingya,
-  :hatran,
-  :hebrew,
-  :imperial_aramaic,
-  :inscriptional_pahlavi,
-  :inscriptional_parthian,
-  :kharoshthi,
-  :lydian,
-  :mandaic,
-  :manichaean,
-  :mende_kikakui,
-  :meroitic_cursive,
-  :meroitic_hieroglyphs,
-  :nabataean,
-  :nko,
-  :old_hungarian,
-  :old_north_arabian,
-  :old_sogdian,
-  :old_south_arabian,
-  :old_turkic,
-  :old_uyghur,
-  :palmyrene,
-  :phoenician,
-  :psalter_pahlavi,
-  :samaritan,
-  :sidetic,
-  :sogdian,
-  :syriac,
-  :thaana,
-  :yezidi,
-]
-
-// Arabic shares this letter with several of the others, so it has no script of its own.
-const tatweel: Char = '\u{640}'
-
-fn is_accepted(sentence: Str) -> Bool {
-  _ = parse_sentence(sentence) catch _ { return false }
-  true
-}
-
-test "a sentence may have any printable character but a letter of a right-to-left script" {
-  var misjudged = List<Text>()
-  for code in 0..=0x10ffff {
-    char = Char.of(u32(code)) else continue
-    if not unicode.is_printable(char) or char == '|' { continue }
-    runs_backward = unicode.is_letter(char)
-      and (right_to_left_scripts.has(unicode.script(char)) or char == tatweel)
-    if is_accepted("A{char}.") == runs_backward { misjudged.push(code.hex(4)) }
-  }
-
-  expect misjudged.first_items(5) == []
-}
-
 table Opener | text: Str {
   double     | `"`
   single     | "'"
@@ -323,7 +242,8 @@ test "a sentence and each version of a memory get the same first capital" (
   other: FirstWord,
 ) {
   marks = openers.map(opener => opener.text).join("")
-  expect parse_sentence("{marks}{word.typed} ran. (we hid.)") == "{marks}{word.told} ran. (we hid.)"
+  expect typing.parse_sentence("{marks}{word.typed} ran. (we hid.)")
+    == "{marks}{word.told} ran. (we hid.)"
   expect sentences("{marks}{word.typed} [ran|hid].")[1..]
     == ["{marks}{word.told} ran.", "{marks}{word.told} hid."]
   for typed in [
@@ -353,9 +273,9 @@ test "the first capital changes one letter at most, wherever the brackets are" (
   parts: [List<Piece>; 3],
 ) {
   (head, inside, tail) = (joined(parts[0]), joined(parts[1]), joined(parts[2]))
-  whole = single_spaced("{head}{inside.trim()}a{tail}.")
+  whole = unicode.words("{head}{inside.trim()}a{tail}.").join(" ")
   told = sentences("{head}[{inside.trim()}a|zz]{tail}.")
-  for sentence in [told[0], parse_sentence(whole)] {
+  for sentence in [told[0], typing.parse_sentence(whole)] {
     (typed, printed) = (whole.char_list(), sentence.char_list())
     expect printed.size == typed.size
     changed = List.filled_by(typed.size, at => at).filter(at => printed[at] != typed[at])

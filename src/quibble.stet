@@ -3,6 +3,7 @@ import random { Rng }
 import unicode
 import ./characters { is_accent, is_letter_or_digit, quotation_marks }
 import ./memory { Memory }
+import ./typing
 
 // Each begins with the words to look for, which always include their article.
 const swaps: List<Text> = [
@@ -127,11 +128,11 @@ fn has_quotation_mark(text: Str) -> Bool {
 // correct a thing that they know, or else leave it whole and dispute a sentence that follows it.
 pub fn disputed(typed: Str, position: Int, edit rng: Rng) -> Memory {
   require 0 <= position < 3
-  claim if succeeds { not memory.has_right_to_left_letter(typed) }
+  claim if succeeds { not typing.has_right_to_left_letter(typed) }
 
   if typed.has('[') or typed.has(']') or typed.has('|') { return memory.parse(typed) }
-  sentence = memory.parse_sentence(typed)
-  (words, ending) = memory.split_ending(sentence)
+  sentence = typing.parse_sentence(typed)
+  (words, ending) = typing.split_ending(sentence)
   finds = find_all(words)
   if finds.first_where(found => found.stands_alone()) is some(found)
       and not has_quotation_mark(sentence) {

@@ -1,6 +1,7 @@
 // What a sister says that she remembers, as in "Abena: the ferry|a raft".
 import ./folding { Dispute, Order, Pair, Pairing, Sister }
-import ./memory { Memory, reading_key }
+import ./memory { Memory }
+import ./typing { reading_key }
 import ./search
 import ./story { Story }
 
@@ -23,7 +24,7 @@ pub data Quote { dispute: Dispute, head: Text, words: Text, tail: Text }
 pub data Correction { typed: Text, sister: Sister, quote: Quote, version: Text }
 
 fn parse_part(typed: Str) -> Text {
-  memory.parse_words(typed) catch memory.Problem(problem) {
+  typing.parse_words(typed) catch problem {
     if problem is :blank { fail Problem.blank_part }
     fail problem
   }
@@ -33,7 +34,7 @@ fn find_quote(words: Str, memories: [Text]) -> Quote {
   var found: Quote? = none
   for index, typed in memories {
     if typed.has('[') { continue }
-    text = memory.parse_words(typed)
+    text = typing.parse_words(typed)
     for span in search.whole_words(text, words) {
       if found is not none { fail Problem.found_twice }
       found = Quote {
@@ -50,13 +51,13 @@ fn find_quote(words: Str, memories: [Text]) -> Quote {
 
 // Only the memory's own capital tells a new sentence from what follows "5 p.m." or "Oh!"
 fn Quote.begins_sentence(self) -> Bool {
-  [". ", "! ", "? "].any(ending => @head.ends_with(ending)) and memory.has_first_capital(@words)
+  [". ", "! ", "? "].any(ending => @head.ends_with(ending)) and typing.has_first_capital(@words)
 }
 
 // Makes her version fit between the rest of the memory's words.
 fn Quote.fitted(self, version: Str) -> Text {
   unstopped = parse_part(if @tail.starts_with(".") { version.trim_suffix(".") } else { version })
-  if @begins_sentence() { memory.capitalized(unstopped) } else { unstopped }
+  if @begins_sentence() { typing.capitalized(unstopped) } else { unstopped }
 }
 
 // `names` are the ones that the user typed, so an invented sister is never found.
@@ -66,7 +67,7 @@ pub fn find_sister(name: Str, names: [Text]) -> Sister? {
 
 // The name before the colon may be in any script.
 pub spec fn has_right_to_left_words(typed: Str) -> Bool {
-  typed.cut(':').1 is some(rest) and memory.has_right_to_left_letter(rest)
+  typed.cut(':').1 is some(rest) and typing.has_right_to_left_letter(rest)
 }
 
 // `names` and `memories` are the ones that the user typed, which have already been accepted.
@@ -74,7 +75,7 @@ pub fn parse(typed: Str, names: [Text], memories: [Text]) -> Correction {
   claim if succeeds { not has_right_to_left_words(typed) }
 
   (name, some(rest)) = typed.cut(':') else fail Problem.bad_form
-  memory.check_direction(rest)
+  typing.check_direction(rest)
   if rest.has('[') or rest.has(']') { fail Problem.has_bracket }
   [quoted, hers] = rest.split('|').list() else fail Problem.bad_form
   sister = find_sister(name, names) else fail Problem.unknown_name
@@ -82,7 +83,7 @@ pub fn parse(typed: Str, names: [Text], memories: [Text]) -> Correction {
   as_typed = parse_part(hers)
   quote = find_quote(words, memories)
   version = quote.fitted(as_typed)
-  _ = memory.split_ending("{quote.head}{version}{quote.tail}") catch _ { fail Problem.lost_ending }
+  _ = typing.split_ending("{quote.head}{version}{quote.tail}") catch _ { fail Problem.lost_ending }
   Correction { typed, sister, quote, version }
 }
 
@@ -165,8 +166,11 @@ fn Corrections.memory(self, story: Story, dispute: Dispute, pair: Pair) -> Memor
   quote = @of(dispute).first()?.quote else return story.memory(dispute)
   elder = @version(pair.elder, quote)
   younger = @version(pair.younger, quote)
-  memory.assemble(quote.head, [quote.words, elder, younger], quote.tail) catch problem {
-    if problem is not :no_disagreement { panic("each version has been checked by itself") }
+  memory.assemble(quote.head, [quote.words, elder, younger], quote.tail) catch e {
+    if e is not memory.Problem(:no_disagreement) {
+      panic("each version has been checked by itself")
+    }
+
     fail SameVersion { dispute }
   }
 }

@@ -37,13 +37,13 @@ test "any other form is refused" {
   ) fails Problem.has_bracket
   expect parsed(each(": hat|wig", "Mary: hat|wig", "Ama: hat|wig")) fails Problem.unknown_name
   expect parsed(each("Efua: |wig", "Efua: hat| ", "Efua: hat|\u{200d}")) fails Problem.blank_part
-  expect parsed("Efua: hat|w\u{7}g") fails memory.Problem.unprintable
+  expect parsed("Efua: hat|w\u{7}g") fails typing.Problem.unprintable
 }
 
 test "a right-to-left letter after the colon is the first complaint" {
   expect parsed(
     each("Efua: hat|א", "Efua: א|wig", "Efua: [א", "Ama: hat|ب")
-  ) fails memory.Problem.right_to_left
+  ) fails typing.Problem.right_to_left
 }
 
 test "the words have to be found once in all the memories that have no brackets" {

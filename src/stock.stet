@@ -1,7 +1,8 @@
 // The names and memories that stand in for any that the user leaves out.
 import random { Rng }
 import ./folding { Dispute }
-import ./memory { Memory, reading_key }
+import ./memory { Memory }
+import ./typing { reading_key }
 import ./story { Story }
 
 const first_names: List<Text> = [

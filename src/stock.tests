@@ -4,7 +4,7 @@ test "every stock memory is a sentence, which both sisters correct" {
     expect Set.of([versions.original, versions.elder, versions.younger]).size == 3
   }
 
-  for sentence in agreements { expect memory.parse_sentence(sentence) == sentence }
+  for sentence in agreements { expect typing.parse_sentence(sentence) == sentence }
 }
 
 test "what the user gave is kept, and isn't invented again" (seed: u32) {

@@ -1,6 +1,7 @@
 // One holiday, and how each folding order tells it.
 import ./folding { Dispute, Order, Pairing, Sister, Voice }
-import ./memory { Memory, reading_key }
+import ./memory { Memory }
+import ./typing { reading_key }
 
 // `names` are in the order of Sister's cases, and `memories` in the order of Dispute's.
 pub data Story { names: [Text; 3], memories: [Memory; 3], pairing: Pairing, agreed: Text }
