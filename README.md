@@ -80,14 +80,15 @@ The sisters know the ferry, a ferry, a boat, the bus, the train, the car, a goat
 crab, a fish, a shell, a sandcastle, the map, the tent and the beach. They look for each in small
 letters, at its first mention, and correct the first in that list for which all of this holds:
 
-- It comes straight after "across", "at", "by", "for", "from", "in", "on", "to" or "with", in any
-  case, or straight after the memory's first two words when the first is "We" or "I". Only a space
-  may come between those words. "Didn't" and "drive-in" are one word each.
-- It ends the memory, or one of those nine words comes next, in small letters, with more after it.
-- The memory has no word such as "was" or "it", and no `'s`. If a correction is plural, no other word
-  may need just one thing, as in "a goat on the hill eats". That's judged by spelling alone.
-- The memory has no quotation mark anywhere, so that nobody is misquoted. That's any of
-  `" “ ” „ ‘ « »`, or a `'` with no letter or digit just before it.
+1. It ends the memory, or else "across", "at", "by", "for", "from", "in", "on", "to" or "with" comes
+   next, in small letters, with more after it.
+2. The memory has no word such as "was" or "it", and no `'s`. If a correction is plural, no other
+   word may need just one thing, as in "a goat on the hill eats". That's judged by spelling alone.
+3. It comes straight after one of those nine words, in any case, or straight after the memory's
+   first two words when the first is "We" or "I". Only a space may come between those words.
+   "Didn't" and "drive-in" are one word each.
+4. The memory has no quotation mark anywhere, so that nobody is misquoted. That's any of
+   `" “ ” „ ‘ « »`, or a `'` with no letter or digit just before it.
 
 So "We met a goat." and "Papa ran for the bus." are corrected, and "We met Billy the goat." is kept
 whole. The rule doesn't parse English, and has limits:

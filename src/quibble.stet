@@ -79,24 +79,23 @@ fn needs_one(before: [Str], after: [Str]) -> Bool {
   false
 }
 
-// A known thing in a memory, with the words on either side of it.
-data Find { before: Text, swap: Text, after: Text }
+// A known thing's first mention in a memory, with the words on either side of it.
+data Mention { before: Str, known: Str, corrections: Str, after: Str }
 
-// Only a whole thing is swapped, and so not "a goat" in "a goat herder".
-fn find(words: Str, swap: Str) -> Find? {
+fn first_mention(words: Str, swap: Str) -> Mention? {
   (known, some(corrections)) = swap.cut('|') else panic("a swap has corrections")
   (before, some(after)) = words.cut_text(" {known}") else return none
-  ends_there = after.is_empty() or prepositions.any(word => after.starts_with(" {word} "))
-  if not ends_there { return none }
-  has_plural = corrections.split('|').any(correction => correction.ends_with("s"))
-  if has_plural and needs_one(words_of(before), words_of(after)) { return none }
-  Find { before, swap, after }
+  Mention { before, known, corrections, after }
 }
 
-// The known things whose corrections would agree with the rest of the sentence.
-fn find_all(words: Str) -> List<Find> {
-  if words_of(words).any(word => is_among(word, singular_words)) { return [] }
-  swaps.filter_map(swap => find(words, swap))
+// Only a whole thing is swapped, and so not "a goat" in "a goat herder".
+fn Mention.ends_phrase(self) -> Bool {
+  @after.is_empty() or prepositions.any(word => @after.starts_with(" {word} "))
+}
+
+fn Mention.has_unwanted_plural(self) -> Bool {
+  has_plural = @corrections.split('|').any(correction => correction.ends_with("s"))
+  has_plural and needs_one(words_of(@before), words_of(@after))
 }
 
 // "Didn't" is one word, and "drive-in" isn't the word "in".
@@ -106,7 +105,7 @@ fn is_in_word(char: Char) -> Bool {
 
 // After a preposition or "We met", a thing stands by itself. Anywhere else it may be the end of a
 // longer phrase, as in "Billy the goat" or "so big a crab".
-fn Find.stands_alone(self) -> Bool {
+fn Mention.has_lead_in(self) -> Bool {
   (earlier, last) = unicode.split_suffix_where(@before, char => is_in_word(char))
   if is_among(last, prepositions) { return true }
   (_, subject) = unicode.split_prefix_where(earlier, char => not is_letter_or_digit(char))
@@ -124,6 +123,34 @@ fn has_quotation_mark(text: Str) -> Bool {
   false
 }
 
+// A mention may be corrected, or else it fails one of the four conditions that README.md lists
+// under "Known things". These are in the order of that list.
+type Verdict = correctable | runs_on | would_break_grammar | no_lead_in | near_quotation
+
+// Returns each known thing that's mentioned, in the order of `swaps`, with the first condition that
+// it fails. `words` are the sentence without its ending.
+fn judge(sentence: Str, words: Str) -> List<(Mention, Verdict)> {
+  mentions = swaps.filter_map(swap => first_mention(words, swap))
+  if mentions.is_empty() { return [] }
+  has_singular_word = words_of(words).any(word => is_among(word, singular_words))
+  is_quoting = has_quotation_mark(sentence)
+  mentions.map(mention => {
+    if not mention.ends_phrase() { return (mention, :runs_on) }
+    if has_singular_word or mention.has_unwanted_plural() { return (mention, :would_break_grammar) }
+    if not mention.has_lead_in() { return (mention, :no_lead_in) }
+    if is_quoting { return (mention, :near_quotation) }
+    (mention, :correctable)
+  })
+}
+
+// Seeds are printed on cards, and what each invents depends on one draw that's thrown away. It's
+// made for a memory without brackets in which no known thing meets the first two conditions. So
+// it's made for "It rained." and "There was a goat.", but not for "We met Billy the goat.", though
+// all three are kept whole. This has to stay true of exactly those memories, whatever is corrected.
+fn needs_spare_draw(judged: [(Mention, Verdict)]) -> Bool {
+  judged.all(((_, verdict)) => verdict is :runs_on | :would_break_grammar)
+}
+
 // Reads the memory at this position in the story. If it doesn't say what's disputed, the sisters
 // correct a thing that they know, or else leave it whole and dispute a sentence that follows it.
 pub fn disputed(typed: Str, position: Int, edit rng: Rng) -> Memory {
@@ -133,14 +160,13 @@ pub fn disputed(typed: Str, position: Int, edit rng: Rng) -> Memory {
   if typed.has('[') or typed.has(']') or typed.has('|') { return memory.parse(typed) }
   sentence = typing.parse_sentence(typed)
   (words, ending) = typing.split_ending(sentence)
-  finds = find_all(words)
-  if finds.first_where(found => found.stands_alone()) is some(found)
-      and not has_quotation_mark(sentence) {
-    return memory.parse("{found.before} [{found.swap}]{found.after}{ending}")
+  judged = judge(sentence, words)
+  if needs_spare_draw(judged) { _ = rng.below(2) }
+  for (mention, verdict) in judged {
+    if verdict is not :correctable { continue }
+    Mention { before, known, corrections, after } = mention
+    return memory.parse("{before} [{known}|{corrections}]{after}{ending}")
   }
 
-  // Cards are made again from their seeds. Unless this draw is made for just these memories, a seed
-  // that's already printed on one would invent other names and memories.
-  if finds.is_empty() { _ = rng.below(2) }
   memory.parse("{sentence} {afterthoughts[position]}")
 }
