@@ -7,12 +7,12 @@ import ./folding { Dispute, Sister }
 import ./layout { Layout }
 import ./memory
 import ./preview
-import ./quibble
 import ./rows
 import ./says { Correction, Corrections }
 import ./sheet
 import ./stock
 import ./story { Story }
+import ./typed_memory { TypedMemory }
 import ./typing
 import ./wax { Cloth }
 import ./wears { Choices }
@@ -68,14 +68,14 @@ fn read_names(typed: [Text]) -> List<Text> {
   names
 }
 
-fn read_memories(typed: [Text], edit rng: random.Rng) -> List<memory.Memory> {
+fn read_memories(typed: [Text], edit rng: random.Rng) -> List<TypedMemory> {
   claim if succeeds {
     every text in typed { not typing.has_right_to_left_letter(text) }
   }
 
-  var memories = List<memory.Memory>()
+  var memories = List<TypedMemory>()
   for index, text in typed {
-    memories.push(quibble.disputed(text, index, edit rng) catch e {
+    memories.push(typed_memory.parse(text, index, edit rng) catch e {
       message = match e {
         memory.Problem(problem) => problem.message
         typing.Problem(problem) => problem.message
@@ -103,14 +103,14 @@ fn blaming(corrections: [Correction]) -> Text {
   ", with " + corrections.map(correction => as_option("--says", correction.typed)).join(" and ")
 }
 
-fn read_says(options: Options) -> Corrections {
+fn read_says(options: Options, memories: [TypedMemory]) -> Corrections {
   claim if succeeds {
     every text in options.says { not says.has_right_to_left_words(text) }
   }
 
   var corrections = Corrections()
   for text in options.says {
-    corrections.add(says.parse(text, options.names, options.memories)) catch e {
+    corrections.add(says.parse(text, options.names, memories)) catch e {
       message = match e {
         says.Problem(problem) => problem.message
         typing.Problem(problem) => problem.message
@@ -244,16 +244,14 @@ fn make(options: Options, seed: u64) -> Text {
 
   // These are chosen first, so that a seed keeps its cloths when the words are changed.
   picked = wax.choose_three(edit rng)
-  given = stock.Given {
-    names: read_names(options.names),
-    memories: read_memories(options.memories, edit rng),
-    agreed: read_agreed(options.agreed),
-  }
-
-  corrections = read_says(options)
+  names = read_names(options.names)
+  memories = read_memories(options.memories, edit rng)
+  agreed = read_agreed(options.agreed)
+  corrections = read_says(options, memories)
   cloths = dress(picked, read_wears(options))
 
   // The story is invented in full and then corrected, so --says changes nothing that a seed picks.
+  given = stock.Given { names, memories: memories.map(typed => typed.memory), agreed }
   card = lay_out(correct(stock.complete(given, edit rng), corrections), corrections)
   if not card.story.tells_six_holidays() {
     fail Refusal {

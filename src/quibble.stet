@@ -125,18 +125,18 @@ fn has_quotation_mark(text: Str) -> Bool {
 
 // A mention may be corrected, or else it fails one of the four conditions that README.md lists
 // under "Known things". These are in the order of that list.
-type Verdict = correctable | runs_on | would_break_grammar | no_lead_in | near_quotation
+type Verdict = correctable | runs_on | unwanted_plural | no_lead_in | near_quotation
 
 // Returns each known thing that's mentioned, in the order of `swaps`, with the first condition that
 // it fails. `words` are the sentence without its ending.
 fn judge(sentence: Str, words: Str) -> List<(Mention, Verdict)> {
+  // This part of the second condition is about the whole memory, so nothing need be looked for.
+  if words_of(words).any(word => is_among(word, singular_words)) { return [] }
   mentions = swaps.filter_map(swap => first_mention(words, swap))
-  if mentions.is_empty() { return [] }
-  has_singular_word = words_of(words).any(word => is_among(word, singular_words))
-  is_quoting = has_quotation_mark(sentence)
+  is_quoting = not mentions.is_empty() and has_quotation_mark(sentence)
   mentions.map(mention => {
     if not mention.ends_phrase() { return (mention, :runs_on) }
-    if has_singular_word or mention.has_unwanted_plural() { return (mention, :would_break_grammar) }
+    if mention.has_unwanted_plural() { return (mention, :unwanted_plural) }
     if not mention.has_lead_in() { return (mention, :no_lead_in) }
     if is_quoting { return (mention, :near_quotation) }
     (mention, :correctable)
@@ -148,17 +148,14 @@ fn judge(sentence: Str, words: Str) -> List<(Mention, Verdict)> {
 // it's made for "It rained." and "There was a goat.", but not for "We met Billy the goat.", though
 // all three are kept whole. This has to stay true of exactly those memories, whatever is corrected.
 fn needs_spare_draw(judged: [(Mention, Verdict)]) -> Bool {
-  judged.all(((_, verdict)) => verdict is :runs_on | :would_break_grammar)
+  judged.all(((_, verdict)) => verdict is :runs_on | :unwanted_plural)
 }
 
-// Reads the memory at this position in the story. If it doesn't say what's disputed, the sisters
-// correct a thing that they know, or else leave it whole and dispute a sentence that follows it.
-pub fn disputed(typed: Str, position: Int, edit rng: Rng) -> Memory {
+// The sisters correct a thing that they know in this sentence, or else leave it whole and dispute
+// one that follows it. `position` is the memory's place in the story.
+pub fn disputed(sentence: Str, position: Int, edit rng: Rng) -> Memory {
   require 0 <= position < 3
-  claim if succeeds { not typing.has_right_to_left_letter(typed) }
 
-  if typed.has('[') or typed.has(']') or typed.has('|') { return memory.parse(typed) }
-  sentence = typing.parse_sentence(typed)
   (words, ending) = typing.split_ending(sentence)
   judged = judge(sentence, words)
   if needs_spare_draw(judged) { _ = rng.below(2) }

@@ -1,7 +1,9 @@
+import ./typed_memory
+
 // The memory as the story, the elder sister and the younger sister tell it.
 fn versions_told(typed: Str, position: Int = 0, seed: u32 = 0) -> List<Text> {
   var rng = random.new(seed)
-  remembered = disputed(typed, position, edit rng)
+  remembered = typed_memory.parse(typed, position, edit rng).memory
   memory.Versions { original, elder, younger } = remembered.versions
   [original, elder, younger].map(version => remembered.sentence_with(version))
 }
@@ -244,7 +246,7 @@ test "an apostrophe doesn't stop a correction" {
 // Says whether reading this memory moves the seed on, which it may do by only one draw.
 fn takes_a_draw(typed: Str) -> Bool {
   var used = random.new(5), untouched = random.new(5), drawn_once = random.new(5)
-  _ = disputed(typed, 0, edit used)
+  _ = typed_memory.parse(typed, 0, edit used)
   _ = drawn_once.below(2)
   next = used.next()
   if next == untouched.next() { return false }

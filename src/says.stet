@@ -1,6 +1,7 @@
 // What a sister says that she remembers, as in "Abena: the ferry|a raft".
 import ./folding { Dispute, Order, Pair, Pairing, Sister }
 import ./memory { Memory }
+import ./typed_memory { TypedMemory }
 import ./typing { reading_key }
 import ./search
 import ./story { Story }
@@ -30,11 +31,10 @@ fn parse_part(typed: Str) -> Text {
   }
 }
 
-fn find_quote(words: Str, memories: [Text]) -> Quote {
+fn find_quote(words: Str, memories: [TypedMemory]) -> Quote {
   var found: Quote? = none
   for index, typed in memories {
-    if typed.has('[') { continue }
-    text = typing.parse_words(typed)
+    text = typed.plain else continue
     for span in search.whole_words(text, words) {
       if found is not none { fail Problem.found_twice }
       found = Quote {
@@ -71,7 +71,7 @@ pub spec fn has_right_to_left_words(typed: Str) -> Bool {
 }
 
 // `names` and `memories` are the ones that the user typed, which have already been accepted.
-pub fn parse(typed: Str, names: [Text], memories: [Text]) -> Correction {
+pub fn parse(typed: Str, names: [Text], memories: [TypedMemory]) -> Correction {
   claim if succeeds { not has_right_to_left_words(typed) }
 
   (name, some(rest)) = typed.cut(':') else fail Problem.bad_form

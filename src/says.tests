@@ -1,3 +1,4 @@
+import random
 import unicode
 
 const names: List<Text> = ["Mary Jane", "Efua", "ليلى"]
@@ -8,7 +9,11 @@ const memories: List<Text> = [
   "Papa lost his hat. We sang, and we sang.",
 ]
 
-fn parsed(typed: Str) -> Correction { parse(typed, names, memories) }
+fn parsed(typed: Str, remembered: [Text] = memories) -> Correction {
+  var rng = random.new(0), given = List<TypedMemory>()
+  for position, text in remembered { given.push(typed_memory.parse(text, position, edit rng)) }
+  parse(typed, names, given)
+}
 
 test "a correction has its sister, the story's spelling of the words, and her version" {
   typed = each("Mary Jane: the ferry|a raft", " mary\tJANE :THE  FERRY | a\u{a0} raft ")
@@ -108,7 +113,7 @@ test "her version gets a capital only where a sentence begins, and never doubles
   (head, quoted, hers, join) = (each(Head.all), each(Quoted.all), each(Hers.all), each(Join.all))
 
   // It's the memory's capital that counts, and not the one in the --says.
-  correction = parse("Efua: {unicode.lower(quoted.text)}|{hers.text}{join.hers}", names, [
+  correction = parsed("Efua: {unicode.lower(quoted.text)}|{hers.text}{join.hers}", [
     "{head.text}{quoted.text}{join.tail}",
   ])
 

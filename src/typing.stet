@@ -91,11 +91,14 @@ pub fn split_ending(sentence: Str) -> (Str, Str) {
   (words, sentence[words.size..])
 }
 
-// Reads a sentence that nobody disputes.
-pub fn parse_sentence(typed: Str) -> Text {
+// Checks that this is a whole sentence in one version, and tidies its spaces.
+pub fn parse_uncapitalized(typed: Str) -> Text {
   check_direction(typed)
   if typed.has('|') { fail Problem.extra_version }
   text = parse_words(typed)
   _ = split_ending(text)
-  capitalized(text)
+  text
 }
+
+// Reads a sentence that nobody disputes.
+pub fn parse_sentence(typed: Str) -> Text { capitalized(parse_uncapitalized(typed)) }
