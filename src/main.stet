@@ -6,6 +6,7 @@ import unicode
 import ./folding { Dispute, Sister }
 import ./layout { Layout }
 import ./memory
+import ./naming
 import ./preview
 import ./rows
 import ./says { Correction, Corrections }
@@ -52,20 +53,7 @@ const fresh_seeds = 1_000_000
 type Refusal { message: Text }
 
 fn read_names(typed: [Text]) -> List<Text> {
-  var names = List<Text>()
-  for index, text in typed {
-    name = typing.parse_words(text) catch problem {
-      fail Refusal { message: "name {index + 1} {problem.message}" }
-    }
-
-    if names.any(other => typing.reading_key(other) == typing.reading_key(name)) {
-      fail Refusal { message: "two sisters are both called {name}" }
-    }
-
-    names.push(name)
-  }
-
-  names
+  naming.parse_names(typed) catch problem { fail Refusal { message: problem.message() } }
 }
 
 fn read_memories(typed: [Text], edit rng: random.Rng) -> List<TypedMemory> {

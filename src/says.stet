@@ -2,14 +2,15 @@
 import ./folding { Dispute, Order, Pair, Pairing, Sister }
 import ./memory { Memory }
 import ./typed_memory { TypedMemory }
-import ./typing { reading_key }
+import ./typing
+import ./naming
 import ./search
 import ./story { Story }
 
 pub table Problem | message: Str {
   bad_form        | "needs a name, a colon and two parts with | between, as in Ama: a goat|two goats"
   has_bracket     | "can't have a square bracket after its colon"
-  unknown_name    | "doesn't begin with one of the names that you gave"
+  unknown_name    | naming.unknown_name
   blank_part      | "has a blank part"
   not_found       | "quotes words that aren't in any of your memories without brackets"
   found_twice     | "quotes words that are in your memories more than once"
@@ -60,11 +61,6 @@ fn Quote.fitted(self, version: Str) -> Text {
   if @begins_sentence() { typing.capitalized(unstopped) } else { unstopped }
 }
 
-// `names` are the ones that the user typed, so an invented sister is never found.
-pub fn find_sister(name: Str, names: [Text]) -> Sister? {
-  Sister.all[try names.find_where(given => reading_key(given) == reading_key(name))]
-}
-
 // The name before the colon may be in any script.
 pub spec fn has_right_to_left_words(typed: Str) -> Bool {
   typed.cut(':').1 is some(rest) and typing.has_right_to_left_letter(rest)
@@ -74,11 +70,11 @@ pub spec fn has_right_to_left_words(typed: Str) -> Bool {
 pub fn parse(typed: Str, names: [Text], memories: [TypedMemory]) -> Correction {
   claim if succeeds { not has_right_to_left_words(typed) }
 
-  (name, some(rest)) = typed.cut(':') else fail Problem.bad_form
-  typing.check_direction(rest)
-  if rest.has('[') or rest.has(']') { fail Problem.has_bracket }
-  [quoted, hers] = rest.split('|').list() else fail Problem.bad_form
-  sister = find_sister(name, names) else fail Problem.unknown_name
+  named = naming.split_name(typed, names) else fail Problem.bad_form
+  typing.check_direction(named.rest)
+  if named.rest.has('[') or named.rest.has(']') { fail Problem.has_bracket }
+  [quoted, hers] = named.rest.split('|').list() else fail Problem.bad_form
+  sister = named.sister else fail Problem.unknown_name
   words = parse_part(quoted)
   as_typed = parse_part(hers)
   quote = find_quote(words, memories)

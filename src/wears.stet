@@ -1,7 +1,7 @@
 // The colour that a sister chooses to wear, as in "Abena: green".
 import unicode
 import ./folding { Sister }
-import ./says
+import ./naming
 import ./wax { Cloth, Palette }
 
 pub type Problem = bad_form | unknown_name | unknown_color | second_time
@@ -9,7 +9,7 @@ pub type Problem = bad_form | unknown_name | unknown_color | second_time
 pub fn Problem.message(self) -> Text {
   match self {
     :bad_form => "needs a name, a colon and a colour, as in Ama: green"
-    :unknown_name => says.Problem.unknown_name.message
+    :unknown_name => naming.unknown_name
     :unknown_color => "needs one of these colours after its colon: "
       + Palette.all.map(palette => palette.everyday_name).join(", ")
     :second_time => "is her second choice of colour"
@@ -20,9 +20,9 @@ pub data Choice { typed: Text, sister: Sister, palette: Palette }
 
 // `names` are the ones that the user typed, which have already been accepted.
 pub fn parse(typed: Str, names: [Text]) -> Choice {
-  (name, some(rest)) = typed.cut(':') else fail Problem.bad_form
-  sister = says.find_sister(name, names) else fail Problem.unknown_name
-  color = unicode.lower(unicode.trim(rest))
+  named = naming.split_name(typed, names) else fail Problem.bad_form
+  sister = named.sister else fail Problem.unknown_name
+  color = unicode.lower(unicode.trim(named.rest))
   palette = Palette.all.first_where(palette => palette.everyday_name == color)
     else fail Problem.unknown_color
   Choice { typed, sister, palette }
