@@ -3,8 +3,9 @@ import io
 import random
 import system
 import unicode
-import ./folding { Dispute, Sister }
+import ./folding { Dispute }
 import ./layout { Layout }
+import ./lists
 import ./memory
 import ./naming
 import ./preview
@@ -209,10 +210,6 @@ spec fn are_well_dressed(cloths: [Cloth; 3], options: Options) -> Bool {
   }
 }
 
-fn list_cloths(story: Story, cloths: [Cloth; 3]) -> Text {
-  Sister.all.map(sister => "{story.name(sister)}: {cloths[Int(sister)].description()}\n").join("")
-}
-
 fn make(options: Options, seed: u64) -> Text {
   // No card is made from a sentence that would read backward on it.
   claim if succeeds {
@@ -250,9 +247,9 @@ fn make(options: Options, seed: u64) -> Text {
   match options.show {
     :sheet => sheet.draw(card, cloths, seed)
     :folded => preview.draw(card, cloths)
-    :tellings => card.story.all_tellings()
-    :sisters => card.story.all_sisters()
-    :cloths => list_cloths(card.story, cloths)
+    :tellings => lists.tellings(card.story)
+    :sisters => lists.sisters(card.story)
+    :cloths => lists.cloths(card.story, cloths)
   }
 }
 

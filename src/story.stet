@@ -61,28 +61,6 @@ pub proof fn different_orders_tell_different_holidays(story: Story, one: Order, 
     or story.sentence(:closing, one) != story.sentence(:closing, other)
 }
 
-// Lists each order's names, from the first folded to the last, above what it tells.
-pub fn Story.all_tellings(self) -> Text {
-  folding.orders.map(order => "{@folding_names(order)}\n  {@telling(order)}\n").join("\n")
-}
-
 pub fn Story.folding_names(self, order: Order) -> Text {
   "{@name(order.first)}, then {@name(order.second)}, then {@name(order.last)}"
-}
-
-// Lists each sister's name above her two memories, as she tells them.
-pub fn Story.all_sisters(self) -> Text {
-  Sister.all.map(sister => "{@name(sister)}\n{@own_memories(sister)}").join("\n")
-}
-
-fn Story.own_memories(self, sister: Sister) -> Text {
-  var lines = ""
-  for dispute in Dispute.all {
-    pair = @pairing.pair(dispute)
-    if not pair.has(sister) { continue }
-    sentence = @memory(dispute).sentence_with(@detail(dispute, :sister(sister)))
-    lines.add("  against {@name(pair.other(sister))}: {sentence}\n")
-  }
-
-  lines
 }
