@@ -26,14 +26,16 @@ fn find_sister(name: Str, names: [Text]) -> Sister? {
   Sister.all[try names.find_where(given => reading_key(given) == reading_key(name))]
 }
 
-// An option's value, cut at its first colon. `sister` is none if what's before that isn't her name.
-pub data Named { sister: Sister?, rest: Str }
+// An option's value, cut at its first colon.
+pub data Named { name: Str, rest: Str }
+
+// Returns none if there's no colon.
+pub fn split_name(typed: Str) -> Named? {
+  (name, rest) = typed.cut(':')
+  Named { name, rest: try rest }
+}
+
+// `names` are the ones that the user typed, so an invented sister is never found.
+pub fn Named.sister(self, names: [Text]) -> Sister? { find_sister(@name, names) }
 
 pub const unknown_name = "doesn't begin with one of the names that you gave"
-
-// Returns none if there's no colon. `names` are the ones that the user typed, so an invented sister
-// is never found.
-pub fn split_name(typed: Str, names: [Text]) -> Named? {
-  (name, rest) = typed.cut(':')
-  Named { rest: try rest, sister: find_sister(name, names) }
-}

@@ -70,11 +70,11 @@ pub spec fn has_right_to_left_words(typed: Str) -> Bool {
 pub fn parse(typed: Str, names: [Text], memories: [TypedMemory]) -> Correction {
   claim if succeeds { not has_right_to_left_words(typed) }
 
-  named = naming.split_name(typed, names) else fail Problem.bad_form
+  named = naming.split_name(typed) else fail Problem.bad_form
   typing.check_direction(named.rest)
   if named.rest.has('[') or named.rest.has(']') { fail Problem.has_bracket }
   [quoted, hers] = named.rest.split('|').list() else fail Problem.bad_form
-  sister = named.sister else fail Problem.unknown_name
+  sister = named.sister(names) else fail Problem.unknown_name
   words = parse_part(quoted)
   as_typed = parse_part(hers)
   quote = find_quote(words, memories)

@@ -20,8 +20,8 @@ pub data Choice { typed: Text, sister: Sister, palette: Palette }
 
 // `names` are the ones that the user typed, which have already been accepted.
 pub fn parse(typed: Str, names: [Text]) -> Choice {
-  named = naming.split_name(typed, names) else fail Problem.bad_form
-  sister = named.sister else fail Problem.unknown_name
+  named = naming.split_name(typed) else fail Problem.bad_form
+  sister = named.sister(names) else fail Problem.unknown_name
   color = unicode.lower(unicode.trim(named.rest))
   palette = Palette.all.first_where(palette => palette.everyday_name == color)
     else fail Problem.unknown_color
