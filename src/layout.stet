@@ -1,5 +1,6 @@
 // Where everything goes on the card: the rows of memories, and below them the top sister's name,
 // which leads to the round window with the thing that they all remember.
+import unicode
 import ./cross
 import ./folding { Dispute, Sister, Spot }
 import ./geometry { Rect }
@@ -28,6 +29,29 @@ pub data Line { text: Text, font: Font, middle: Int }
 pub data Layout { story: Story, rows: Rows, sun_lines: List<Line>, name_fonts: [Font; 3] }
 
 pub type TooLong = memories | row(Dispute) | agreed | name(Text)
+
+pub fn TooLong.message(self, story: Story) -> Text {
+  match self {
+    :memories => "the memories are too long for the card, which holds about 300 letters "
+      + "(added and invented sentences count)"
+    :row(dispute) =>
+      "memory {Int(dispute) + 1} has a version or a word that's too long for one row, "
+        + "which holds about 60 letters"
+    :agreed => "--agreed is too long for its small window, which holds about 60 letters: "
+      + "long words need more room, and its longest is \"{longest_word(story.agreed)}\""
+    :name(name) => "the name {name} is too long for its flap, which holds about 35 letters"
+  }
+}
+
+// The marks around a word aren't part of it, unless they're all that it has.
+fn longest_word(sentence: Str) -> Text {
+  words = unicode.words(sentence).map(word => {
+    bare = unicode.trim_where(word, char => unicode.is_punctuation_or_symbol(char))
+    if bare.is_empty() { word } else { bare }
+  })
+
+  words.max_by(word => unicode.grapheme_count(word)) else panic("a sentence has words")
+}
 
 pub fn Layout.new(take story: Story) -> Layout {
   // Each name fits its tag, in type of 2.6 mm or more.

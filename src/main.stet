@@ -2,15 +2,12 @@ import cli
 import io
 import random
 import system
-import unicode
-import ./folding { Dispute }
 import ./layout { Layout }
 import ./lists
 import ./memory
 import ./naming
 import ./preview
-import ./rows
-import ./says { Correction, Corrections }
+import ./says { Corrections }
 import ./sheet
 import ./stock
 import ./story { Story }
@@ -50,7 +47,8 @@ type View = sheet | folded | tellings | sisters | cloths
 // A seed that the program chooses is short enough to type in again.
 const fresh_seeds = 1_000_000
 
-// Something that the user typed can't go on a card.
+// Something that the user typed can't go on a card. The module that finds the fault words it, and
+// the functions below add which argument it's in.
 type Refusal { message: Text }
 
 fn read_names(typed: [Text]) -> List<Text> {
@@ -84,14 +82,6 @@ fn read_agreed(typed: Text?) -> Text? {
   }
 }
 
-fn as_option(option: Str, typed: Str) -> Text { "{option} \"{typed}\"" }
-
-// Ends a refusal that's about the card, with any --says that had a part in it.
-fn blaming(corrections: [Correction]) -> Text {
-  if corrections.is_empty() { return "" }
-  ", with " + corrections.map(correction => as_option("--says", correction.typed)).join(" and ")
-}
-
 fn read_says(options: Options, memories: [TypedMemory]) -> Corrections {
   claim if succeeds {
     every text in options.says { not says.has_right_to_left_words(text) }
@@ -105,7 +95,7 @@ fn read_says(options: Options, memories: [TypedMemory]) -> Corrections {
         typing.Problem(problem) => problem.message
       }
 
-      fail Refusal { message: "{as_option("--says", text)} {message}" }
+      fail Refusal { message: "{says.as_option(text)} {message}" }
     }
   }
 
@@ -115,58 +105,18 @@ fn read_says(options: Options, memories: [TypedMemory]) -> Corrections {
 fn correct(story: Story, corrections: Corrections) -> Story {
   corrections.apply(story) catch e {
     message = match e {
-      says.Clash(:two_memories(pair)) =>
-        "{story.name(pair.elder)} and {story.name(pair.younger)} both correct two memories, "
-          + "but each pair of sisters disputes only one"
-      says.Clash(:all_three(sister)) =>
-        "{story.name(sister)} corrects all three memories, but each sister disputes only two"
-      says.SameVersion { dispute } =>
-        "memory {Int(dispute) + 1} gives both sisters the same version"
-          + blaming(corrections.of(dispute))
+      says.Clash(clash) => clash.message(story)
+      says.SameVersion(same) => same.message(corrections)
     }
 
     fail Refusal { message }
   }
 }
 
-// The corrections whose quoted words or version can't fit on a row.
-fn too_wide_corrections(
-  story: Story,
-  dispute: Dispute,
-  corrections: Corrections,
-) -> List<Correction> {
-  corrections.of(dispute).filter(correction => {
-    rows.is_version_too_wide(story.detail(dispute, :story))
-      or rows.is_version_too_wide(story.detail(dispute, :sister(correction.sister)))
-  })
-}
-
-// The marks around a word aren't part of it, unless they're all that it has.
-fn longest_word(sentence: Str) -> Text {
-  words = unicode.words(sentence).map(word => {
-    bare = unicode.trim_where(word, char => unicode.is_punctuation_or_symbol(char))
-    if bare.is_empty() { word } else { bare }
-  })
-
-  words.max_by(word => unicode.grapheme_count(word)) else panic("a sentence has words")
-}
-
 fn lay_out(story: Story, corrections: Corrections) -> Layout {
   Layout(story) catch too_long {
-    message = match too_long {
-      :memories => "the memories are too long for the card, which holds about 300 letters "
-        + "(added and invented sentences count)"
-        + blaming(corrections.all)
-      :row(dispute) =>
-        "memory {Int(dispute) + 1} has a version or a word that's too long for one row, "
-          + "which holds about 60 letters"
-          + blaming(too_wide_corrections(story, dispute, corrections))
-      :agreed => "--agreed is too long for its small window, which holds about 60 letters: "
-        + "long words need more room, and its longest is \"{longest_word(story.agreed)}\""
-      :name(name) => "the name {name} is too long for its flap, which holds about 35 letters"
-    }
-
-    fail Refusal { message }
+    at_fault = corrections.at_fault(too_long, story)
+    fail Refusal { message: too_long.message(story) + says.blaming(at_fault) }
   }
 }
 
@@ -180,7 +130,7 @@ fn read_wears(options: Options) -> Choices {
   var choices = Choices()
   for text in options.wears {
     choices.add(wears.parse(text, options.names)) catch problem {
-      fail Refusal { message: "{as_option("--wears", text)} {problem.message()}" }
+      fail Refusal { message: "{wears.as_option(text)} {problem.message()}" }
     }
   }
 
@@ -194,13 +144,7 @@ fn dress(picked: [Cloth; 3], choices: Choices) -> [Cloth; 3] {
 
   claim if succeeds and wax.are_distinct(picked) { wax.are_distinct(result) }
 
-  choices.apply(picked) catch clash {
-    fail Refusal {
-      message: "{as_option("--wears", clash.later.typed)} is too like "
-        + "{as_option("--wears", clash.earlier.typed)}: each sister has colours of her own, "
-        + "so only one can wear {clash.later.palette.hue.everyday_names().join(" or ")}",
-    }
-  }
+  choices.apply(picked) catch clash { fail Refusal { message: clash.message() } }
 }
 
 spec fn are_well_dressed(cloths: [Cloth; 3], options: Options) -> Bool {
@@ -239,9 +183,7 @@ fn make(options: Options, seed: u64) -> Text {
   given = stock.Given { names, memories: memories.map(typed => typed.memory), agreed }
   card = lay_out(correct(stock.complete(given, edit rng), corrections), corrections)
   if not card.story.tells_six_holidays() {
-    fail Refusal {
-      message: "two folding orders would tell the same holiday" + blaming(corrections.all),
-    }
+    fail Refusal { message: story.same_holiday + says.blaming(corrections.all) }
   }
 
   match options.show {

@@ -1,9 +1,11 @@
 // What a sister says that she remembers, as in "Abena: the ferry|a raft".
 import ./folding { Dispute, Order, Pair, Pairing, Sister }
+import ./layout { TooLong }
 import ./memory { Memory }
 import ./typed_memory { TypedMemory }
 import ./typing
 import ./naming
+import ./rows
 import ./search
 import ./story { Story }
 
@@ -24,6 +26,15 @@ pub table Problem | message: Str {
 pub data Quote { dispute: Dispute, head: Text, words: Text, tail: Text }
 
 pub data Correction { typed: Text, sister: Sister, quote: Quote, version: Text }
+
+// How a refusal quotes a correction.
+pub fn as_option(typed: Str) -> Text { "--says \"{typed}\"" }
+
+// Ends a refusal that's about the card, with any --says that had a part in it.
+pub fn blaming(corrections: [Correction]) -> Text {
+  if corrections.is_empty() { return "" }
+  ", with " + corrections.map(correction => as_option(correction.typed)).join(" and ")
+}
 
 fn parse_part(typed: Str) -> Text {
   typing.parse_words(typed) catch problem {
@@ -122,6 +133,16 @@ fn Corrections.allows(self, pairing: Pairing) -> Bool {
 // Why the three pairs can't have a memory each.
 pub type Clash = two_memories(Pair) | all_three(Sister)
 
+pub fn Clash.message(self, story: Story) -> Text {
+  match self {
+    :two_memories(pair) =>
+      "{story.name(pair.elder)} and {story.name(pair.younger)} both correct two memories, "
+        + "but each pair of sisters disputes only one"
+    :all_three(sister) =>
+      "{story.name(sister)} corrects all three memories, but each sister disputes only two"
+  }
+}
+
 // Gives the first memory the earliest pair that lets the rest work, and then the second.
 pub fn Corrections.pairing(self) -> Pairing {
   // The sisters are refused only if no pairing would do, and get the earliest that does.
@@ -157,6 +178,11 @@ fn Corrections.version(self, sister: Sister, quote: Quote) -> Text {
 
 // The two sisters of this memory would tell it alike.
 pub data SameVersion { dispute: Dispute }
+
+pub fn SameVersion.message(self, corrections: Corrections) -> Text {
+  "memory {Int(@dispute) + 1} {memory.Problem.no_disagreement.message}"
+    + blaming(corrections.of(@dispute))
+}
 
 fn Corrections.memory(self, story: Story, dispute: Dispute, pair: Pair) -> Memory {
   quote = @of(dispute).first()?.quote else return story.memory(dispute)
@@ -204,4 +230,17 @@ pub fn Corrections.apply(self, story: Story) -> Story {
   ]
 
   Story { ..story, memories, pairing }
+}
+
+// The corrections that had a part in making the corrected story too long. For a row, those are the
+// ones whose quoted words or version can't fit on it.
+pub fn Corrections.at_fault(self, too_long: TooLong, story: Story) -> List<Correction> {
+  match too_long {
+    :memories => @all
+    :row(dispute) => @of(dispute).filter(correction => {
+      rows.is_version_too_wide(story.detail(dispute, :story))
+        or rows.is_version_too_wide(story.detail(dispute, :sister(correction.sister)))
+    })
+    :agreed | :name(_) => []
+  }
 }

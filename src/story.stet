@@ -35,6 +35,9 @@ pub fn Story.tells_six_holidays(self) -> Bool {
   Set.of(folding.orders.map(order => reading_key(@holiday(order)))).size == 6
 }
 
+// The refusal for a story that tells fewer than six holidays.
+pub const same_holiday = "two folding orders would tell the same holiday"
+
 // This follows the top sister's name, and leads up to the thing that they all remember.
 pub const last_word = "gets the last word:"
 

@@ -16,6 +16,9 @@ pub fn Problem.message(self) -> Text {
   }
 }
 
+// How a refusal quotes a choice.
+pub fn as_option(typed: Str) -> Text { "--wears \"{typed}\"" }
+
 pub data Choice { typed: Text, sister: Sister, palette: Palette }
 
 // `names` are the ones that the user typed, which have already been accepted.
@@ -49,6 +52,12 @@ pub spec fn is_worn(choice: Choice, cloths: [Cloth; 3]) -> Bool {
 
 // These two sisters wouldn't have colours of their own.
 pub data SameHue { earlier: Choice, later: Choice }
+
+pub fn SameHue.message(self) -> Text {
+  "{as_option(@later.typed)} is too like {as_option(@earlier.typed)}: "
+    + "each sister has colours of her own, "
+    + "so only one can wear {@later.palette.hue.everyday_names().join(" or ")}"
+}
 
 // Dyes the cloths that the seed picked. A sister who takes another's hue hands her own palette
 // over, so the three hues still differ, and nothing more is drawn from the seed.
