@@ -3,7 +3,7 @@ import markup
 import ./cross
 import ./folding { Sister, Voice }
 import ./geometry { Point, Rect }
-import ./layout { Layout, Window, spot_of }
+import ./layout { Layout, Window, spot_of, sun, tag_area, tag_padding }
 import ./lettering { Font }
 import ./rows
 import ./story
@@ -13,55 +13,55 @@ import ./wax { Cloth, Palette }
 // The picture behind the story. Its sun lies under `layout.sun`.
 const seaside: Html = embed "seaside.html"
 
-pub fn draw(card: Layout, cloths: [Cloth; 3], voice: Voice) -> Html {
+pub fn draw(layout: Layout, cloths: [Cloth; 3], voice: Voice) -> Html {
   match voice {
-    :story => story_arm(card)
-    :sister(sister) => flap(card, sister, cloths[Int(sister)])
+    :story => story_arm(layout)
+    :sister(sister) => flap(layout, sister, cloths[Int(sister)])
   }
 }
 
-fn patch_words(card: Layout, patch: rows.Patch, voice: Voice, color: Str) -> Html {
+fn patch_words(layout: Layout, patch: rows.Patch, voice: Voice, color: Str) -> Html {
   (text, font) = match patch.content {
-    :linking(words) => (words[..], rows.linking_font(card.rows.size))
-    :detail(dispute) => (card.story.detail(dispute, voice), rows.detail_font(card.rows.size))
+    :linking(words) => (words[..], rows.linking_font(layout.rows.size))
+    :detail(dispute) => (layout.story.detail(dispute, voice), rows.detail_font(layout.rows.size))
   }
 
   svg.words(text, font, patch.box.middle(), color)
 }
 
-fn story_arm(card: Layout) -> Html {
+fn story_arm(layout: Layout) -> Html {
   var parts: List<Html> = [seaside]
-  for patch in card.rows.patches {
+  for patch in layout.rows.patches {
     if patch.content is :detail(_) { parts.push(svg.rect(patch.box, 8, "#ffe9c2")) }
-    parts.push(patch_words(card, patch, :story, ink))
+    parts.push(patch_words(layout, patch, :story, ink))
   }
 
   lead_in = Font { face: :plain, size: 38 }
   parts.push(svg.words("And this much is certain:", lead_in, Point { x: 380, y: 420 }, ink))
-  for line in card.sun_lines {
-    middle = Point { x: layout.sun.middle().x, y: line.middle }
+  for line in layout.sun_lines {
+    middle = Point { x: sun.middle().x, y: line.middle }
     parts.push(svg.words(line.text, line.font, middle, ink))
   }
 
   Html.join(parts)
 }
 
-fn flap(card: Layout, sister: Sister, cloth: Cloth) -> Html {
+fn flap(layout: Layout, sister: Sister, cloth: Cloth) -> Html {
   palette = cloth.palette
   var parts: List<Html> = [cloth.draw(Int(sister), cross.card)]
-  for patch in card.rows.patches {
-    if sister.has_window(spot_of(patch), card.story.pairing) { continue }
+  for patch in layout.rows.patches {
+    if sister.has_window(spot_of(patch), layout.story.pairing) { continue }
     (backing, color) = match patch.content {
       :linking(_) => (svg.rect(patch.box, 8, cream, palette.dark, 3), ink)
       :detail(_) => (sewn_patch(patch.box, palette), palette.lettering)
     }
 
     parts.push(backing)
-    parts.push(patch_words(card, patch, :sister(sister), color))
+    parts.push(patch_words(layout, patch, :sister(sister), color))
   }
 
-  parts.push(name_tag(card, sister, palette))
-  for window in card.windows(sister) { parts.push(cut_out(window)) }
+  parts.push(name_tag(layout, sister, palette))
+  for window in layout.windows(sister) { parts.push(cut_out(window)) }
 
   Html.join(parts)
 }
@@ -75,12 +75,12 @@ fn sewn_patch(box: Rect, palette: Palette) -> Html {
     """
 }
 
-fn name_tag(card: Layout, sister: Sister, palette: Palette) -> Html {
-  name = card.story.name(sister)
-  large = card.name_fonts[Int(sister)]
+fn name_tag(layout: Layout, sister: Sister, palette: Palette) -> Html {
+  name = layout.story.name(sister)
+  large = layout.name_fonts[Int(sister)]
   small = Font { face: :plain, size: 34 }
-  width = max(large.width(name), small.width(story.last_word)) + 2 * layout.tag_padding
-  tag = Rect { ..layout.tag_area, right: layout.tag_area.left + width }
+  width = max(large.width(name), small.width(story.last_word)) + 2 * tag_padding
+  tag = Rect { ..tag_area, right: tag_area.left + width }
   Html.join([
     sewn_patch(tag, palette),
     svg.words(name, large, Point { x: tag.middle().x, y: tag.top + 49 }, palette.lettering),
@@ -106,6 +106,6 @@ fn cut_out(window: Window) -> Html {
 }
 
 test "the picture's sun is where the round window is" {
-  middle = layout.sun.middle()
+  middle = sun.middle()
   expect seaside.text().contains("translate({middle.x} {middle.y})")
 }

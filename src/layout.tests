@@ -63,13 +63,13 @@ fn after_line(sentence: Str, line: Str) -> Text {
 
 // Forty characters are well within the 60 that a refusal speaks of.
 fn check_fit(agreed: Str) {
-  card = layout_of(Given { agreed }) catch too_long {
+  layout = layout_of(Given { agreed }) catch too_long {
     expect too_long is :agreed and agreed.char_count() > 40
     return
   }
 
   var unread: Text = agreed
-  for line in card.sun_lines { unread = after_line(unread, line.text) }
+  for line in layout.sun_lines { unread = after_line(unread, line.text) }
   expect unread == ""
 }
 

@@ -181,17 +181,17 @@ fn make(options: Options, seed: u64) -> Text {
 
   // The story is invented in full and then corrected, so --says changes nothing that a seed picks.
   given = stock.Given { names, memories: memories.map(typed => typed.memory), agreed }
-  card = lay_out(correct(stock.complete(given, edit rng), corrections), corrections)
-  if not card.story.tells_six_holidays() {
+  layout = lay_out(correct(stock.complete(given, edit rng), corrections), corrections)
+  if not layout.story.tells_six_holidays() {
     fail Refusal { message: story.same_holiday + says.blaming(corrections.all) }
   }
 
   match options.show {
-    :sheet => sheet.draw(card, cloths, seed)
-    :folded => preview.draw(card, cloths)
-    :tellings => lists.tellings(card.story)
-    :sisters => lists.sisters(card.story)
-    :cloths => lists.cloths(card.story, cloths)
+    :sheet => sheet.draw(layout, cloths, seed)
+    :folded => preview.draw(layout, cloths)
+    :tellings => lists.tellings(layout.story)
+    :sisters => lists.sisters(layout.story)
+    :cloths => lists.cloths(layout.story, cloths)
   }
 }
 

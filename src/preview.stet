@@ -34,21 +34,21 @@ fn outline_of(window: Window) -> Text {
 }
 
 // One arm, cut out and folded into place.
-fn layer(plan: Layout, cloths: [Cloth; 3], arm: Arm) -> Html {
+fn layer(layout: Layout, cloths: [Cloth; 3], arm: Arm) -> Html {
   var paper = outline_of(Window { box: card, radius: 0 })
   if arm.voice() is :sister(sister) {
-    for window in plan.windows(sister) { paper.add(outline_of(window)) }
+    for window in layout.windows(sister) { paper.add(outline_of(window)) }
   }
 
   """
     <clipPath id="paper-{arm}"><path d="{paper}" clip-rule="evenodd"/></clipPath>
     <g id="folded-{arm}" clip-path="url(#paper-{arm})"><g transform="{folding_transform(arm)}">
-    {sheet.printed_arm(plan, cloths, arm)}</g></g>
+    {sheet.printed_arm(layout, cloths, arm)}</g></g>
 
     """
 }
 
-fn folded(plan: Layout, order: Order, corner: Point) -> Html {
+fn folded(layout: Layout, order: Order, corner: Point) -> Html {
   voices: List<Voice> = [:story, :sister(order.first), :sister(order.second), :sister(order.last)]
   var stack = List<Html>()
   for voice in voices {
@@ -56,7 +56,7 @@ fn folded(plan: Layout, order: Order, corner: Point) -> Html {
     stack.push("<use href='#folded-{arm}'/>")
   }
 
-  names = plan.story.folding_names(order)
+  names = layout.story.folding_names(order)
   font = Font { face: :plain, size: 40 }.shrunk_to_fit(names, card.width())
   under = Point { x: card.middle().x, y: card.bottom + caption_height / 2 }
   """
@@ -66,15 +66,15 @@ fn folded(plan: Layout, order: Order, corner: Point) -> Html {
     """
 }
 
-pub fn draw(plan: Layout, cloths: [Cloth; 3]) -> Text {
+pub fn draw(layout: Layout, cloths: [Cloth; 3]) -> Text {
   var parts: List<Html> = [
     svg.rect(page, 0, "#e9e1d3"),
-    "<defs>{Arm.all.map(arm => layer(plan, cloths, arm))}</defs>",
+    "<defs>{Arm.all.map(arm => layer(layout, cloths, arm))}</defs>",
   ]
 
   for index, order in folding.orders {
     corner = Point { x: margin + index / 2 * cell.x, y: margin + index % 2 * cell.y }
-    parts.push(folded(plan, order, corner))
+    parts.push(folded(layout, order, corner))
   }
 
   svg.document(page, captions.title, Html.join(parts))

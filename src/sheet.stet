@@ -12,12 +12,12 @@ import ./wax { Cloth }
 const page_setup: Html = "<style>@page \{ size: landscape; margin: 0 }</style>"
 
 // One arm, where it's printed on the page.
-pub fn printed_arm(card: Layout, cloths: [Cloth; 3], arm: Arm) -> Html {
+pub fn printed_arm(layout: Layout, cloths: [Cloth; 3], arm: Arm) -> Html {
   cross.Placement { origin, scale } = arm.placement()
   """
     <clipPath id="edge-{arm}"><path d="{svg.through(arm.outline())}Z"/></clipPath>
     <g id="arm-{arm}" clip-path="url(#edge-{arm})"><g transform="matrix({scale} 0 0 {scale} {origin.x} {origin.y})">
-    {arms.draw(card, cloths, arm.voice())}</g></g>
+    {arms.draw(layout, cloths, arm.voice())}</g></g>
 
     """
 }
@@ -37,8 +37,8 @@ fn in_panel(column: Int, row: Int, content: Html) -> Html {
   "<g transform='translate({x} {y})'>{content}</g>\n"
 }
 
-pub fn draw(card: Layout, cloths: [Cloth; 3], seed: u64) -> Text {
-  var panels: List<Html> = [in_panel(0, 0, captions.back(card.story, cloths))]
+pub fn draw(layout: Layout, cloths: [Cloth; 3], seed: u64) -> Text {
+  var panels: List<Html> = [in_panel(0, 0, captions.back(layout.story, cloths))]
   for index, step in captions.instructions(seed) {
     panels.push(in_panel(index % 2 * 2 - 1, index / 2 * 2 - 1, step))
   }
@@ -48,7 +48,7 @@ pub fn draw(card: Layout, cloths: [Cloth; 3], seed: u64) -> Text {
     {page_setup}
     {svg.rect(cross.page, 0, "#fff")}
     {panels}
-    {Arm.all.map(arm => printed_arm(card, cloths, arm))}
+    {Arm.all.map(arm => printed_arm(layout, cloths, arm))}
     {Arm.all.map(arm => fold_line(arm))}
     <path class="outline" d="{outline}Z" fill="none" stroke="#000" stroke-width="2"/>
     """
