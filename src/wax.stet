@@ -7,10 +7,11 @@ import ./geometry { Point, Rect }
 import ./motifs { Dye, Motif, Shape }
 import ./svg
 
-pub type Hue = red | gold | cool
+// Colours of one family look like shades of each other, so no two sisters wear the same family.
+pub type Family = red | gold | cool
 
 // `lettering` can be read on `ground`.
-pub table Palette | everyday_name: Str | hue: Hue | ground: Str | dark: Str | bright: Str
+pub table Palette | everyday_name: Str | family: Family | ground: Str | dark: Str | bright: Str
     | accent: Str | lettering: Str {
   pepper   | "red"    | :red  | "#cf1f2e" | "#24122e" | "#ffc61a" | "#0fa3a0" | "#fff"
   sorrel   | "pink"   | :red  | "#c2126e" | "#2a0e3a" | "#ffb01f" | "#7cc943" | "#fff"
@@ -21,8 +22,8 @@ pub table Palette | everyday_name: Str | hue: Hue | ground: Str | dark: Str | br
   palm     | "green"  | :cool | "#187f34" | "#191433" | "#ff7f1f" | "#ffe23d" | "#fff"
 }
 
-pub fn Hue.everyday_names(self) -> List<Text> {
-  Palette.all.filter(palette => palette.hue == self).map(palette => "{palette.everyday_name}")
+pub fn Family.everyday_names(self) -> List<Text> {
+  Palette.all.filter(palette => palette.family == self).map(palette => "{palette.everyday_name}")
 }
 
 fn Palette.color(self, dye: Dye) -> Str {
@@ -44,12 +45,12 @@ fn draw_from<T: Copy>(edit choices: List<T>, edit rng: Rng) -> T {
   choices.swap_remove(rng.below(choices.size))
 }
 
-// Their motifs differ, and their grounds differ in hue, and not just in shade.
+// Their motifs differ, and so do the families of their colours.
 pub spec fn are_distinct(cloths: [Cloth; 3]) -> Bool {
   every later in 0..3 {
     every earlier in 0..later {
       cloths[earlier].motif != cloths[later].motif
-        and cloths[earlier].palette.hue != cloths[later].palette.hue
+        and cloths[earlier].palette.family != cloths[later].palette.family
     }
   }
 }
@@ -58,10 +59,10 @@ pub spec fn are_distinct(cloths: [Cloth; 3]) -> Bool {
 pub fn choose_three(edit rng: Rng) -> [Cloth; 3] {
   claim are_distinct(result)
 
-  var figures = copy Motif.all[..], hues = copy Hue.all[..], cloths = List<Cloth>()
+  var figures = copy Motif.all[..], families = copy Family.all[..], cloths = List<Cloth>()
   for _ in 0..3 {
-    hue = draw_from(edit hues, edit rng)
-    var palettes = Palette.all.filter(palette => palette.hue == hue)
+    family = draw_from(edit families, edit rng)
+    var palettes = Palette.all.filter(palette => palette.family == family)
     palette = draw_from(edit palettes, edit rng)
     cloths.push(Cloth { motif: draw_from(edit figures, edit rng), palette, seed: rng.next() })
   }
@@ -175,11 +176,11 @@ pub fn Cloth.draw(self, id: Int, area: Rect) -> Html {
     """
 }
 
-test "no two sisters share a motif or a hue" (seed: u64) {
+test "no two sisters share a motif or a family of colours" (seed: u64) {
   var rng = random.new(seed)
   cloths = choose_three(edit rng)
   expect Set.of(cloths.map(cloth => cloth.motif)).size == 3
-  expect Set.of(cloths.map(cloth => cloth.palette.hue)).size == 3
+  expect Set.of(cloths.map(cloth => cloth.palette.family)).size == 3
 }
 
 test "a seed that's printed on a card still picks the same cloths" {

@@ -51,20 +51,20 @@ pub spec fn is_worn(choice: Choice, cloths: [Cloth; 3]) -> Bool {
 }
 
 // These two sisters wouldn't have colours of their own.
-pub data SameHue { earlier: Choice, later: Choice }
+pub data SameFamily { earlier: Choice, later: Choice }
 
-pub fn SameHue.message(self) -> Text {
+pub fn SameFamily.message(self) -> Text {
   "{as_option(@later.typed)} is too like {as_option(@earlier.typed)}: "
     + "each sister has colours of her own, "
-    + "so only one can wear {@later.palette.hue.everyday_names().join(" or ")}"
+    + "so only one can wear {@later.palette.family.everyday_names().join(" or ")}"
 }
 
-// Dyes the cloths that the seed picked. A sister who takes another's hue hands her own palette
-// over, so the three hues still differ, and nothing more is drawn from the seed.
+// Dyes the cloths that the seed picked. A sister who takes another's family hands her own palette
+// over, so the three families still differ, and nothing more is drawn from the seed.
 pub fn Choices.apply(self, picked: [Cloth; 3]) -> [Cloth; 3] {
-  // It fails only if two sisters chose one hue. Otherwise they wear what they chose.
+  // It fails only if two sisters chose one family. Otherwise they wear what they chose.
   claim fails == any later in 0..@all.size {
-    any earlier in 0..later { @all[earlier].palette.hue == @all[later].palette.hue }
+    any earlier in 0..later { @all[earlier].palette.family == @all[later].palette.family }
   }
 
   claim if succeeds {
@@ -80,11 +80,11 @@ pub fn Choices.apply(self, picked: [Cloth; 3]) -> [Cloth; 3] {
 
   claim if succeeds and wax.are_distinct(picked) { wax.are_distinct(result) }
 
-  // A sister who doesn't choose keeps her cloth, unless another takes its hue.
+  // A sister who doesn't choose keeps her cloth, unless another takes its family.
   claim if succeeds {
     every at in 0..3 {
       if @all.all(
-        choice => Int(choice.sister) != at and choice.palette.hue != picked[at].palette.hue
+        choice => Int(choice.sister) != at and choice.palette.family != picked[at].palette.family
       ) {
         result[at] == picked[at]
       }
@@ -93,13 +93,13 @@ pub fn Choices.apply(self, picked: [Cloth; 3]) -> [Cloth; 3] {
 
   var cloths = picked
   for at, choice in @all {
-    hue = choice.palette.hue
-    if @all[..at].first_where(other => other.palette.hue == hue) is some(earlier) {
-      fail SameHue { earlier, later: choice }
+    family = choice.palette.family
+    if @all[..at].first_where(other => other.palette.family == family) is some(earlier) {
+      fail SameFamily { earlier, later: choice }
     }
 
     given_up = cloths[Int(choice.sister)].palette
-    if cloths.find_where(cloth => cloth.palette.hue == hue) is some(holder) {
+    if cloths.find_where(cloth => cloth.palette.family == family) is some(holder) {
       cloths[holder].palette = given_up
     }
 

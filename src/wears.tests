@@ -39,15 +39,15 @@ test "a sister chooses once, even if she'd choose the same again" {
   expect gathered(["Efua: red", "ليلى: blue", again]) fails Problem.second_time
 }
 
-// What a sister who doesn't choose should wear: her own pick, or else the one whose hue is left.
+// What a sister who doesn't choose should wear: her own pick, or else the one whose family is left.
 fn left_for(own: Palette, picks: [Palette], wishes: [Palette?]) -> Palette {
-  taken = wishes.filter_map(wish => wish?.hue)
-  if not taken.has(own.hue) { return own }
+  taken = wishes.filter_map(wish => wish?.family)
+  if not taken.has(own.family) { return own }
   for at, pick in picks {
-    if wishes[at] is not none and not taken.has(pick.hue) { return pick }
+    if wishes[at] is not none and not taken.has(pick.family) { return pick }
   }
 
-  panic("no hue is left")
+  panic("no family is left")
 }
 
 test "whoever chooses what, in either order, only the palettes change" {
@@ -61,13 +61,13 @@ test "whoever chooses what, in either order, only the palettes change" {
   })
 
   for choices in [Choices { all }, Choices { all: all.reversed() }] {
-    if Set.of(all.map(choice => choice.palette.hue)).size < all.size {
-      expect choices.apply(picked) fails SameHue { .. }
+    if Set.of(all.map(choice => choice.palette.family)).size < all.size {
+      expect choices.apply(picked) fails SameFamily { .. }
       continue
     }
 
     cloths = choices.apply(picked)
-    expect Set.of(cloths.map(cloth => cloth.palette.hue)).size == 3
+    expect Set.of(cloths.map(cloth => cloth.palette.family)).size == 3
     for at, own in picked {
       palette = wishes[at] else left_for(own.palette, picked.map(cloth => cloth.palette), wishes)
       expect cloths[at] == Cloth { ..own, palette }
