@@ -144,8 +144,11 @@ ALL += [card.arguments for card in TYPED + SAID]
 
 
 def try_all(check):
+    """Checks every card, and maps its arguments to what the check returned."""
+    results = {}
     for arguments in ALL:
         try:
-            check(*arguments)
+            results[arguments] = check(*arguments)
         except AssertionError as failure:
             raise AssertionError(f"on the card {arguments}: {failure}") from failure
+    return results

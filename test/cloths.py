@@ -5,7 +5,8 @@ import re
 import subprocess
 
 import cards
-from picture import Box, Picture, around, corners, outward
+from flaps import bare_cloth, flaps_of
+from picture import Picture
 
 # Each colour's ground, and then its three dyes.
 COLORS = {
@@ -30,13 +31,10 @@ MOTIFS = {
     "leaves": "M-122 0C-60-86",
 }
 
-# A stretch of a flap between its rows and its name, in the card's coordinates.
-BARE_CLOTH = Box(100, 370, 600, 440)
-
 
 def describe(picture, group, placed):
     """Names the sister whose tag shows in the group, and the cloth that's seen where it's placed."""
-    *over, ground = picture.marks(around(outward(placed, corners(BARE_CLOTH))))
+    ground, over = bare_cloth(picture, placed)
     [color] = [name for name, dyes in COLORS.items() if dyes[0] == ground.color]
     assert {mark.color for mark in over} == {UNDYED, *COLORS[color][1:]}, f"{color}: wrong dyes"
     shapes = [mark.element.get("d", "") for mark in over]
@@ -51,7 +49,7 @@ def describe(picture, group, placed):
 def check(*arguments):
     listed = cards.run(*arguments, "--show", "cloths").splitlines()
     sheet = Picture(cards.run(*arguments))
-    flaps = [arm for arm in sheet.root.findall("g[@id]") if arm.findall(".//g[@class='window']")]
+    flaps = flaps_of(sheet)
     assert sorted(describe(sheet, flap, flap[0]) for flap in flaps) == sorted(listed), listed
 
     frames = [frame.get("stroke") for frame in sheet.root.find("g").findall("rect[@fill='none']")]

@@ -192,13 +192,12 @@ def holiday(card, order):
     return " ".join(sentences)
 
 
-for arguments in [*cards.INVENTED, cards.ODD_LETTERS, cards.FULLEST, cards.LONG_NAMES, *cards.WORN]:
-    check(*arguments)
+folded = cards.try_all(check)
 
 # The story arm has the story's versions, and each order has those of the sisters who lie higher.
 # What a sister says is printed on her own flap.
 for card in cards.TYPED + cards.SAID:
-    story, told, own = check(*card.arguments)
+    story, told, own = folded[card.arguments]
     for name, version in card.said:
         assert version in (text.rstrip("!") for text in own[name]), (name, version, own)
     assert story == holiday(card, []), story

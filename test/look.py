@@ -5,8 +5,8 @@ import itertools
 from collections import namedtuple
 
 import cards
-from picture import Box, Picture, around, channels, contrast, corners, grown
-from picture import outline, outward, overlap, text_box
+from flaps import bare_cloth, flaps_of
+from picture import Box, Picture, channels, contrast, grown, outline, outward, overlap, text_box
 
 # WCAG asks for this much between small text and what's behind it.
 LEAST_CONTRAST = 4.5
@@ -16,9 +16,6 @@ MARGIN = 70
 
 # Grounds that are closer than this on the colour wheel, in degrees, look like shades of one colour.
 LEAST_HUE_GAP = 30
-
-# A stretch of a flap between its rows and its name, in the card's coordinates.
-BARE_CLOTH = Box(100, 370, 600, 440)
 
 SUN = Box(616, 382, 828, 594)
 
@@ -77,7 +74,7 @@ def is_large(mark):
 def cloth_of(sheet, flap):
     """Returns the colour of a flap's ground, and the large shapes that show on it."""
     [arm] = flap
-    *over, ground = sheet.marks(around(outward(arm, corners(BARE_CLOTH))))
+    ground, over = bare_cloth(sheet, arm)
     figures = {mark.element.get("d") for mark in over if mark.part == "fill" and is_large(mark)}
     assert figures, "the cloth has no pattern"
     assert over[0].part == "stroke" and len(outline(over[0].element)) >= 10, "it isn't crackled"
@@ -116,7 +113,7 @@ def check_key(sheet, cloths):
 def check(*arguments):
     """Returns the sisters' cloths."""
     sheet = Picture(cards.run(*arguments))
-    flaps = [arm for arm in sheet.root.findall("g[@id]") if arm.findall(".//g[@class='window']")]
+    flaps = flaps_of(sheet)
     assert len(flaps) == 3
     check_page(sheet)
     check_words(sheet)
