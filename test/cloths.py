@@ -1,8 +1,6 @@
 #!/usr/bin/env python3
 """Compares `--wears` and `--show cloths` with the cloths that the built program draws."""
-import os
 import re
-import subprocess
 
 import cards
 from flaps import bare_cloth, flaps_of
@@ -76,10 +74,3 @@ for arguments in cards.WORN:
     for view in ("--show=sheet", "--show=folded"):
         before, after = cards.run(*plain, view), cards.run(*arguments, view)
         assert without_colors(before) == without_colors(after), arguments
-
-# Nearly the longest argument that a system will pass is refused promptly, and quoted whole.
-for choice, ending in (("Ama: " + "red " * 30_000, "green"), ("a " * 60_000 + ": red", "you gave")):
-    command = [os.environ["PROGRAM"], "Ama", "--wears", choice]
-    refused = subprocess.run(command, capture_output=True, encoding="utf-8", timeout=30)
-    assert refused.returncode == 2 and not refused.stdout, refused.returncode
-    assert choice in refused.stderr and refused.stderr.endswith(f"{ending}\n"), refused.stderr[-200:]

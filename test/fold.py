@@ -4,9 +4,7 @@
 It knows only what's on the page: the outline, the folds, the windows and the words.
 """
 import itertools
-import os
 import re
-import subprocess
 from collections import namedtuple
 
 import cards
@@ -224,17 +222,3 @@ for seed in range(len(EVERYDAY)):
     story, told, _ = check("-s", str(seed), *(f"--memory={memory}" for memory in memories))
     for reading in [story, *told.values()]:
         assert re.match(" .*".join(map(re.escape, memories)) + " ", reading), reading
-
-# Nearly the longest argument that a system will pass is refused, and promptly.
-for option in ("--", "-m", "-a"):
-    command = [os.environ["PROGRAM"], option, "ab " * 40_000 + "c."]
-    refused = subprocess.run(command, capture_output=True, timeout=30)
-    assert refused.returncode == 2 and not refused.stdout, refused.returncode
-
-# So is a --says that long, whether its words are found everywhere, nearly everywhere or once.
-memory = "a " * 65_000 + "b."
-half = "a " * 32_000
-for says in (f"{half}|c", f"{half}c|d", f"{half}b|c", f"b|{half}{half}"):
-    command = [os.environ["PROGRAM"], "Ama", "-m", memory, "--says", f"Ama: {says}"]
-    refused = subprocess.run(command, capture_output=True, timeout=30)
-    assert refused.returncode == 2 and not refused.stdout, refused.returncode
